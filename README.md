@@ -1,0 +1,2 @@
+# roller
+Bins vehicle detections into fifteen-minute counts for each lane and class.
