@@ -1,0 +1,23 @@
+// The vehicles that were counted in one interval.
+
+import maps
+
+pub data Bin { lane: Int, class: Text }
+
+// A bin with no vehicles has no entry in `counts`.
+pub type Tally { pub readonly counts: Map<Bin, Int> = Map(), pub readonly total: Int = 0 }
+  claim @total == maps.sum(@counts, count => count)
+
+pub fn Tally.new() -> Tally { Tally {} }
+
+pub fn Tally.count(self, bin: Bin) -> Int { @counts.get(bin) else 0 }
+
+internal fn Tally.add(edit self, take bin: Bin) {
+  claim @total == old @total + 1
+  claim every other: Bin {
+    @count(other) == (old self).count(other) + if other == old bin { 1 } else { 0 }
+  }
+
+  @counts.get_or_insert(bin, 0) += 1
+  @total += 1
+}
