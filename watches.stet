@@ -1,0 +1,68 @@
+// Follows one detector's heartbeats, which may arrive in any order, and finds its silences.
+
+pub type Watch {
+  pub readonly checked_until: Moment,
+
+  // The latest heartbeat that a check has passed, and those that none has.
+  last_heard: Moment,
+  unchecked: Heap<Moment> = Heap(),
+
+  // When the watch began, and then every heartbeat.
+  pub readonly heard: ProofOnly<List<Moment>>,
+}
+  claim is_heap(@unchecked.items(), is_earlier)
+  claim @last_heard <= @checked_until and @heard.has(@last_heard)
+  claim every beat in @heard { beat <= @last_heard or @unchecked.items().has(beat) }
+  claim every beat in @unchecked.items() { @heard.has(beat) }
+
+// Until the first heartbeat, silence is measured from `start`.
+pub fn Watch.new(start: Moment) -> Watch {
+  claim result.checked_until == start and result.heard == [start]
+
+  Watch { checked_until: start, last_heard: start, heard: proof_only([start]) }
+}
+
+pub fn Watch.hear(edit self, at: Moment) {
+  claim @heard == old @heard + [at] and @checked_until == old @checked_until
+
+  @unchecked.push(at, is_earlier)
+  @heard = proof_only(@heard + [at])
+}
+
+// Says whether the detector has been overdue at any time since the last check, up to `end`.
+pub fn Watch.check_until(edit self, end: Moment, threshold: Duration) -> Bool {
+  proved require end > @checked_until and threshold > 0s
+
+  claim result == was_overdue(@heard, threshold, old @checked_until, end)
+  claim @heard == old @heard and @checked_until == end
+
+  var has_gap = false
+  while @unchecked.peek() is some(next) and next <= end {
+    invariant is_heap(@unchecked.items(), is_earlier)
+    invariant @last_heard <= end and @heard.has(@last_heard)
+    invariant every beat in @heard { beat <= @last_heard or @unchecked.items().has(beat) }
+    invariant every beat in @unchecked.items() { @heard.has(beat) }
+    invariant has_gap == was_overdue(@heard, threshold, @checked_until, @last_heard)
+    decreases @unchecked.size
+
+    beat = @unchecked.pop(is_earlier) else panic("the heap has an item")
+
+    // A gap that ended by the last check belongs to an earlier interval.
+    if beat > @checked_until and beat - @last_heard > threshold { has_gap = true }
+    @last_heard = max(@last_heard, beat)
+  }
+
+  @checked_until = end
+  has_gap or end - @last_heard > threshold
+}
+
+fn is_earlier(a: Moment, b: Moment) -> Bool { a < b }
+
+// Whether every heartbeat before this time is more than the threshold before it.
+pub spec fn is_overdue(heard: [Moment], threshold: Duration, at: Moment) -> Bool {
+  every beat in heard { beat >= at or at - beat > threshold }
+}
+
+pub spec fn was_overdue(heard: [Moment], threshold: Duration, start: Moment, end: Moment) -> Bool {
+  any at: Moment { start < at <= end and is_overdue(heard, threshold, at) }
+}

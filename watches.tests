@@ -1,0 +1,41 @@
+const noon = Moment.epoch() + 12h
+
+// Checks two periods of three minutes, with a threshold of one minute.
+fn overdue_periods(beats: [Duration]) -> (Bool, Bool) {
+  var watch = Watch.new(noon)
+  for beat in beats { watch.hear(noon + beat) }
+  first = watch.check_until(noon + 3m, 1m)
+  (first, watch.check_until(noon + 6m, 1m))
+}
+
+test "a gap has to be longer than the threshold" {
+  expect overdue_periods([1m, 2m, 3m, 4m, 5m]) == (false, false)
+  expect overdue_periods([1m, 2m + 1us, 3m, 4m, 5m]) == (true, false)
+}
+
+test "silence counts at either end of a period, and all through it" {
+  expect overdue_periods([61s, 2m, 3m, 4m, 5m]) == (true, false)
+  expect overdue_periods([1m, 2m, 3m, 4m, 299s]) == (false, true)
+  expect overdue_periods([]) == (true, true)
+}
+
+test "a gap across a boundary counts wherever it has passed the threshold" {
+  expect overdue_periods([1m, 2m, 140s, 220s, 4m, 5m]) == (false, true)
+  expect overdue_periods([1m, 181s, 4m, 5m]) == (true, true)
+  expect overdue_periods([1m, 3m, 4m, 5m]) == (true, false)
+}
+
+test "heartbeats may be repeated or out of order" {
+  expect overdue_periods([5m, 2m, 2m, 4m, -1h, 1m, 3m]) == (false, false)
+}
+
+test "a heartbeat from the far future doesn't hide a silence" {
+  expect overdue_periods([24h * 365, 1m, 2m, 3m]) == (false, true)
+}
+
+test "a heartbeat that missed its check still shortens the silence in the next period" {
+  var watch = Watch.new(noon)
+  expect watch.check_until(noon + 3m, 1m)
+  for beat in [170s, 220s, 270s, 320s] { watch.hear(noon + beat) }
+  expect not watch.check_until(noon + 6m, 1m)
+}
