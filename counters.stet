@@ -2,41 +2,63 @@
 
 import ./intervals { interval_length, interval_of, is_within, start_micros }
 import ./tallies { Bin, Tally }
+import ./watches { Watch, was_overdue }
 
 pub data Site {
   // Any time at which an interval starts. It may be in the past or the future.
   origin: Moment,
 
+  // The names of all the detectors, each of which has to send heartbeats.
+  detectors: List<Text>,
+
+  // The longest silence that isn't a dropout.
+  gap_threshold: Duration,
+
   // How long an interval stays open after its end, for messages that are still on their way.
   grace: Duration = 0s,
 }
 
-pub type SetupError = negative_grace | start_too_early
+pub type SetupError =
+  | no_detectors
+  | duplicate_detector(Text)
+  | threshold_not_positive
+  | negative_grace
+  | start_too_early
 
 SetupError is Shown {
   fn text(self) -> Text {
     match self {
+      :no_detectors => "a site needs at least one detector"
+      :duplicate_detector(name) => "two detectors are named {name}"
+      :threshold_not_positive => "the gap threshold has to be more than zero"
       :negative_grace => "the grace period can't be negative"
       :start_too_early => "the first interval would start before the earliest Moment"
     }
   }
 }
 
-pub data Detection { lane: Int, class: Text, at: Moment }
+pub data Detection { detector: Text, lane: Int, class: Text, at: Moment }
 
 // Why a message wasn't accepted.
-pub type Refusal = too_late
+pub type Refusal = unknown_detector | too_late
 
 Refusal is Shown {
   fn text(self) -> Text {
     match self {
+      :unknown_detector => "the site has no detector with that name"
       :too_late => "the detection is from before the oldest open interval"
     }
   }
 }
 
 // A closed interval, which includes `start` and leaves out `end`.
-pub data Report { number: Int, start: Moment, end: Moment, tally: Tally }
+pub data Report { number: Int, start: Moment, end: Moment, outcome: Outcome }
+
+// A dropout's tally is kept in a case of its own, so that it can't be mistaken for a full count.
+pub type Outcome = complete(Tally) | dropout(Dropout)
+
+// `partial` has the vehicles that were detected anyway, which may be only some of the traffic.
+pub data Dropout { silent_detectors: List<Text>, partial: Tally }
 
 pub type Counter {
   pub readonly site: Site,
@@ -47,9 +69,13 @@ pub type Counter {
 
   // By interval number, for the open intervals that have had a detection.
   tallies: Map<Int, Tally> = Map(),
+  watches: Map<Text, Watch>,
   pub readonly accepted: ProofOnly<List<Detection>> = proof_only([]),
 }
-  claim @site.grace >= 0s and @start.micros() == start_micros(@site.origin, @oldest)
+  claim @site.grace >= 0s and @site.gap_threshold > 0s
+  claim @start.micros() == start_micros(@site.origin, @oldest)
+  claim every name: Text { @watches.has(name) == @site.detectors.has(name) }
+  claim every _, watch in @watches { watch.checked_until == @start }
   claim every number: Int {
     if number >= @oldest {
       (@tallies.get(number)?.total else 0) == total_in(@accepted, @site.origin, number)
@@ -68,24 +94,60 @@ pub fn Counter.new(take site: Site, now: Moment) -> Counter fails SetupError {
     is_within(result.site.origin, result.oldest, now) and result.accepted == []
   }
 
+  claim if succeeds { result.site == old site }
+  claim if succeeds {
+    every name in result.site.detectors { result.heard(name) == [result.start] }
+  }
+
+  if site.detectors.is_empty() { fail :no_detectors }
+  if site.gap_threshold <= 0s { fail :threshold_not_positive }
   if site.grace < 0s { fail :negative_grace }
   oldest = interval_of(site.origin, now)
   start = Moment.checked_from_micros(site.origin.micros() + oldest * interval_length.micros())
     else fail :start_too_early
 
-  Counter { site, oldest, start }
+  var watches = Map<Text, Watch>()
+  for at, name in site.detectors {
+    invariant every other: Text { watches.has(other) == site.detectors[..at].has(other) }
+    invariant every _, watch in watches { watch.checked_until == start and watch.heard == [start] }
+
+    // With one name for two detectors, the live one's heartbeats would cover for the dead one.
+    if watches.has(name) { fail :duplicate_detector(name) }
+    watches[name] = Watch.new(start)
+  }
+
+  Counter { site, oldest, start, watches }
 }
 
 pub fn Counter.detect(edit self, detection: Detection) fails Refusal {
-  claim fails == (detection.at.micros() < start_micros(@site.origin, @oldest))
-  claim if succeeds { @accepted == old @accepted + [detection] } else { identical(self, old self) }
-  claim @oldest == old @oldest and @site == old @site
+  spec is_open = detection.at.micros() >= start_micros(old @site.origin, old @oldest)
 
+  claim succeeds == (@site.detectors.has(detection.detector) and is_open)
+  claim if succeeds { @accepted == old @accepted + [detection] } else { identical(self, old self) }
+  claim @oldest == old @oldest and @site == old @site and identical(@watches, old @watches)
+
+  // Nothing would notice if an unlisted detector died.
+  if not @watches.has(detection.detector) { fail :unknown_detector }
   number = interval_of(@site.origin, detection.at)
   if number < @oldest { fail :too_late }
   edit tally = @tallies.get_or_insert_by(number, Tally.new)
   tally.add(Bin { lane: detection.lane, class: detection.class })
   @accepted = proof_only(@accepted + [detection])
+}
+
+// A heartbeat is never too late, since it may shorten a silence that reaches into an open interval.
+pub fn Counter.heartbeat(edit self, detector: Str, at: Moment) fails Refusal {
+  claim succeeds == @site.detectors.has(detector)
+  claim if succeeds { @heard(detector) == (old self).heard(detector) + [at] }
+  claim if fails { identical(self, old self) }
+  claim every other: Text {
+    other == detector or @heard(other) == (old self).heard(other)
+  }
+
+  claim @oldest == old @oldest and @site == old @site and @accepted == old @accepted
+
+  edit watch = @watches.get(detector) else fail :unknown_detector
+  watch.hear(at)
 }
 
 // Closes the oldest open interval, unless it or its grace period is still running.
@@ -96,6 +158,7 @@ pub fn Counter.close_next(edit self, now: Moment) -> Report? {
   claim (result is not none) == (now.micros() >= end_micros + @site.grace.micros())
   claim if result is none { identical(self, old self) }
   claim @accepted == old @accepted and @site == old @site
+  claim every name: Text { @heard(name) == (old self).heard(name) }
   claim if result is some(report) {
     report.number == old @oldest
       and @oldest == old @oldest + 1
@@ -104,18 +167,97 @@ pub fn Counter.close_next(edit self, now: Moment) -> Report? {
   }
 
   claim if result is some(report) {
-    report.tally.total == total_in(@accepted, origin, report.number) and every bin: Bin {
-      report.tally.count(bin) == count_in(@accepted, origin, report.number, bin)
+    report.tally().total == total_in(@accepted, origin, report.number) and every bin: Bin {
+      report.tally().count(bin) == count_in(@accepted, origin, report.number, bin)
+    }
+  }
+
+  claim if result is some(report) {
+    every name: Text {
+      report.blames(name)
+        == (@site.detectors.has(name)
+          and was_overdue(@heard(name), @site.gap_threshold, report.start, report.end))
+    }
+  }
+
+  claim if result is some(report) and report.outcome is :dropout(dropout) {
+    dropout.silent_detectors.size > 0
+  }
+
+  // A dead loop never looks like an empty road.
+  claim if result is some(report) and report.outcome is :complete(_) {
+    every name: Text, first: Moment, last: Moment {
+      if @site.detectors.has(name) and report.start <= first and last <= report.end {
+        last - first <= @site.gap_threshold or any beat in @heard(name) { first < beat < last }
+      }
     }
   }
 
   if now - @start - interval_length < @site.grace { return none }
   end = @start + interval_length
   tally = @tallies.swap_remove(@oldest) else Tally.new()
-  report = Report { number: @oldest, start: @start, end, tally }
+  silent_detectors = check_all(edit @watches, @start, end, @site.gap_threshold)
+  outcome: Outcome = if silent_detectors.is_empty() {
+    :complete(tally)
+  } else {
+    :dropout(Dropout { silent_detectors, partial: tally })
+  }
+
+  report = Report { number: @oldest, start: @start, end, outcome }
   @oldest += 1
   @start = end
   report
+}
+
+// Returns the detectors that have been overdue since the last check, which was at `start`.
+fn check_all(
+  edit watches: Map<Text, Watch>,
+  start: Moment,
+  end: Moment,
+  threshold: Duration,
+) -> List<Text> {
+  proved require start < end and threshold > 0s
+  proved require every _, watch in watches { watch.checked_until == start }
+
+  claim every name: Text { watches.has(name) == (old watches).has(name) }
+  claim every name, watch in watches {
+    watch.checked_until == end and watch.heard == (old watches)[name].heard
+  }
+
+  claim every name: Text {
+    result.has(name)
+      == (watches.get(name) is some(watch) and was_overdue(watch.heard, threshold, start, end))
+  }
+
+  var silent = List<Text>()
+  for name, edit watch in watches {
+    invariant every other: Text {
+      silent.has(other)
+        == (not _rest.has(other)
+          and (old watches).get(other) is some(before)
+          and was_overdue(before.heard, threshold, start, end))
+    }
+
+    if watch.check_until(end, threshold) { silent.push(name) }
+  }
+
+  silent
+}
+
+// The start of the first interval, and then every heartbeat that this detector has sent.
+spec fn Counter.heard(self, detector: Str) -> [Moment] {
+  if @watches.get(detector) is some(watch) { watch.heard } else { [] }
+}
+
+spec fn Report.tally(self) -> Tally {
+  match @outcome {
+    :complete(tally) => tally
+    :dropout(dropout) => dropout.partial
+  }
+}
+
+spec fn Report.blames(self, detector: Str) -> Bool {
+  @outcome is :dropout(dropout) and dropout.silent_detectors.has(detector)
 }
 
 spec fn total_in(detections: [Detection], origin: Moment, number: Int) -> Int {

@@ -1,10 +1,25 @@
 const noon = Moment.epoch() + 12h
-const site = Site { origin: Moment.epoch() }
+const site = Site { origin: Moment.epoch(), detectors: ["north", "south"], gap_threshold: 1m }
 
-fn car(at: Moment) -> Detection { Detection { lane: 1, class: "car", at } }
+fn car(at: Moment) -> Detection { Detection { detector: "north", lane: 1, class: "car", at } }
 
 fn Counter.close(edit self, now: Moment) -> Report {
   @close_next(now) else panic("an interval should be due")
+}
+
+fn Counter.beat_every_minute(edit self, detector: Str, minutes: Int) {
+  for minute in 0..minutes { @heartbeat(detector, noon + 1m * minute) }
+}
+
+fn Report.total(self) -> Int {
+  match @outcome {
+    :complete(tally) => tally.total
+    :dropout(dropout) => dropout.partial.total
+  }
+}
+
+fn Report.silent(self) -> List<Text> {
+  if @outcome is :dropout(dropout) { dropout.silent_detectors } else { [] }
 }
 
 test "an interval closes at its end, with the detections that belong to it" {
@@ -14,18 +29,18 @@ test "an interval closes at its end, with the detections that belong to it" {
 
   report = counter.close(noon + 15m)
   expect report.number == 48 and report.start == noon and report.end == noon + 15m
-  expect report.tally.total == 2
+  expect report.total() == 2
   expect counter.close_next(noon + 15m) is none
-  expect counter.close(noon + 30m).tally.total == 1
+  expect counter.close(noon + 30m).total() == 1
 }
 
 test "a detection is accepted during the grace period, and refused once its interval has closed" {
   var counter = Counter.new(Site { ..site, grace: 10s }, noon)
   expect counter.close_next(noon + 15m + 9s) is none
   counter.detect(car(noon + 14m))
-  expect counter.close(noon + 15m + 10s).tally.total == 1
+  expect counter.close(noon + 15m + 10s).total() == 1
   expect counter.detect(car(noon + 14m)) fails :too_late
-  expect counter.close(noon + 1h).tally.total == 0
+  expect counter.close(noon + 1h).total() == 0
 }
 
 test "a detection from the far future closes nothing, and nor does a clock that goes back" {
@@ -33,11 +48,49 @@ test "a detection from the far future closes nothing, and nor does a clock that 
   counter.detect(car(noon + 24h * 365 * 100))
   expect counter.close_next(noon - 24h) is none
   counter.detect(car(noon))
-  expect counter.close(noon + 15m).tally.total == 1
+  expect counter.close(noon + 15m).total() == 1
+}
+
+test "an empty road is a zero, and a dead loop is a dropout" {
+  var counter = Counter.new(site, noon)
+  counter.beat_every_minute("north", 30)
+  counter.beat_every_minute("south", 15)
+  expect counter.close(noon + 1h).outcome is :complete(tally) and tally.total == 0
+  expect counter.close(noon + 1h).silent() == ["south"]
+  expect counter.close(noon + 1h).silent() == ["north", "south"]
+}
+
+test "detections don't stand in for heartbeats, but a dropout keeps them" {
+  var counter = Counter.new(site, noon)
+  counter.beat_every_minute("south", 15)
+  for minute in 0..15 { counter.detect(car(noon + 1m * minute)) }
+  report = counter.close(noon + 15m)
+  expect report.silent() == ["north"] and report.total() == 15
+}
+
+test "an interval that was joined partway through is a dropout" {
+  var counter = Counter.new(site, noon + 7m)
+  for minute in 7..15 {
+    for name in site.detectors { counter.heartbeat(name, noon + 1m * minute) }
+  }
+
+  expect counter.close(noon + 15m).silent() == ["north", "south"]
+}
+
+test "messages from an unlisted detector are refused" {
+  var counter = Counter.new(site, noon)
+  expect counter.heartbeat("east", noon) fails :unknown_detector
+  expect counter.detect(Detection { ..car(noon), detector: "east" }) fails :unknown_detector
+  expect counter.close(noon + 15m).total() == 0
 }
 
 test "a site that can't be counted is refused" {
   earliest = Moment.checked_from_micros(-(1 << 59)) else panic("it's in range")
+  expect Counter.new(Site { ..site, detectors: [] }, noon) fails :no_detectors
+  expect Counter.new(Site { ..site, detectors: ["a", "b", "a"] }, noon) fails :duplicate_detector(
+    "a"
+  )
+  expect Counter.new(Site { ..site, gap_threshold: 0s }, noon) fails :threshold_not_positive
   expect Counter.new(Site { ..site, grace: -1us }, noon) fails :negative_grace
   expect Counter.new(site, earliest) fails :start_too_early
 }
