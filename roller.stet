@@ -1,10 +1,60 @@
-// Bins vehicle detections into fifteen-minute counts for each lane and class.
+// Bins vehicle detections into fifteen-minute counts for each lane and class, and uploads each
+// interval as it closes. An interval in which a detector went silent is reported as a dropout.
 
 pub module
 
+import runs
+import ./counters { Counter }
 import ./intervals
+import ./tallies
+import ./uploads { Uploader }
+
+pub type Site = counters.Site
+pub type SetupError = counters.SetupError
+pub type Detection = counters.Detection
+pub type Refusal = counters.Refusal
+pub type Report = counters.Report
+pub type Outcome = counters.Outcome
+pub type Dropout = counters.Dropout
+pub type Tally = tallies.Tally
+pub type Bin = tallies.Bin
+pub type Upload = uploads.Upload
+pub type UploadFailure = uploads.UploadFailure
 
 pub const interval_length: Duration = intervals.interval_length
 
 // Returns the number of the interval that a time belongs to. Number 0 starts at the origin.
 pub fn interval_of(origin: Moment, at: Moment) -> Int { intervals.interval_of(origin, at) }
+
+// It's unique because a copy would upload the same intervals again.
+pub unique type Roller { counter: Counter, uploaders: List<Uploader> }
+
+// What one call of `roll` did.
+pub data Rollover { closed: List<Report>, failures: List<UploadFailure> }
+
+// Upload actions can only be stored and run inside this call, so make and use a Roller in `work`.
+pub fn run<R: Owned, E>(work: scope fn() -> R fails E) -> R fails E { runs.keeping(work) }
+
+// The first interval is the one that `now` belongs to.
+pub fn Roller.new(take site: Site, now: Moment, take actions: List<Upload>) -> Roller
+    fails SetupError {
+  var uploaders = List<Uploader>()
+  for upload in take actions { uploaders.push(Uploader.new(upload)) }
+  Roller { counter: Counter.new(site, now), uploaders }
+}
+
+// Adds a vehicle to the interval of its timestamp.
+pub fn Roller.detect(edit self, detection: Detection) fails Refusal { @counter.detect(detection) }
+
+// Records that a detector was alive at this time.
+pub fn Roller.heartbeat(edit self, detector: Str, at: Moment) fails Refusal {
+  @counter.heartbeat(detector, at)
+}
+
+// Closes every interval that's due by `now`, and runs each upload action for it.
+pub fn Roller.roll(edit self, now: Moment) -> Rollover uses tasks {
+  var closed = List<Report>(), failures = List<UploadFailure>()
+  while @counter.close_next(now) is some(report) { closed.push(report) }
+  for edit uploader in @uploaders { uploader.send_new(closed, edit failures) }
+  Rollover { closed, failures }
+}
