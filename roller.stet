@@ -28,9 +28,13 @@ pub fn interval_of(origin: Moment, at: Moment) -> Int { intervals.interval_of(or
 
 // It's unique because a copy would upload the same intervals again.
 pub unique type Roller { counter: Counter, uploaders: List<Uploader> }
+  claim every uploader in @uploaders { uploader.next == @counter.oldest }
 
 // What one call of `roll` did.
 pub data Rollover { closed: List<Report>, failures: List<UploadFailure> }
+
+// A closed interval that an upload action has yet to deliver.
+pub data Pending { upload: Text, report: Report }
 
 // Upload actions can only be stored and run inside this call, so make and use a Roller in `work`.
 pub fn run<R: Owned, E>(work: scope fn() -> R fails E) -> R fails E { runs.keeping(work) }
@@ -38,9 +42,10 @@ pub fn run<R: Owned, E>(work: scope fn() -> R fails E) -> R fails E { runs.keepi
 // The first interval is the one that `now` belongs to.
 pub fn Roller.new(take site: Site, now: Moment, take actions: List<Upload>) -> Roller
     fails SetupError {
+  counter = Counter.new(site, now)
   var uploaders = List<Uploader>()
-  for upload in take actions { uploaders.push(Uploader.new(upload)) }
-  Roller { counter: Counter.new(site, now), uploaders }
+  for upload in take actions { uploaders.push(Uploader.new(upload, counter.oldest)) }
+  Roller { counter, uploaders }
 }
 
 // Adds a vehicle to the interval of its timestamp.
@@ -51,10 +56,30 @@ pub fn Roller.heartbeat(edit self, detector: Str, at: Moment) fails Refusal {
   @counter.heartbeat(detector, at)
 }
 
-// Closes every interval that's due by `now`, and runs each upload action for it.
+// Closes every interval that's due by `now`, and runs each upload action for it. Then it retries
+// the uploads that are due. Call it every second or so.
 pub fn Roller.roll(edit self, now: Moment) -> Rollover uses tasks {
   var closed = List<Report>(), failures = List<UploadFailure>()
-  while @counter.close_next(now) is some(report) { closed.push(report) }
-  for edit uploader in @uploaders { uploader.send_new(closed, edit failures) }
+  while @counter.close_next(now) is some(report) {
+    for edit uploader in @uploaders {
+      if uploader.send_new(report, now) is some(failure) { failures.push(failure) }
+    }
+
+    closed.push(report)
+  }
+
+  // Retries come last, so that a new interval doesn't wait for them.
+  for edit uploader in @uploaders {
+    if uploader.retry(now) is some(failure) { failures.push(failure) }
+  }
+
   Rollover { closed, failures }
+}
+
+// Lists the uploads that are waiting for a retry. They're only in memory, so save these before the
+// program ends.
+pub fn Roller.pending(self) -> List<Pending> {
+  @uploaders.flat_map(uploader => {
+    uploader.waiting.map(report => Pending { upload: uploader.upload.name, report })
+  })
 }

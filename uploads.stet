@@ -1,25 +1,111 @@
-// Runs an upload action for each closed interval.
+// Runs an upload action for each closed interval, and retries those that fail.
 
 import error
 import ./counters { Report }
 
-// `name` says which action a failure came from.
-pub data Upload { name: Text, send: later fn(Report) fails error.Error }
+pub data Upload {
+  // Says which action a failure came from.
+  name: Text,
+  send: later fn(Report) fails error.Error,
+
+  // How long retries pause after a failure. First attempts never pause.
+  retry_delay: Duration = 1m,
+
+  // Keeps a long backlog from delaying the next rollover.
+  retries_per_roll: Int = 10,
+} where retry_delay > 0s, retries_per_roll > 0
 
 pub data UploadFailure { upload: Text, interval: Int, error: error.Error }
 
-pub type Uploader { upload: Upload }
+pub type Uploader {
+  pub readonly upload: Upload,
 
-pub fn Uploader.new(take upload: Upload) -> Uploader { Uploader { upload } }
+  // The intervals in first..next have had their first attempts.
+  pub readonly first: Int,
+  pub readonly next: Int,
 
-// Makes the first attempt at each report.
-pub fn Uploader.send_new(edit self, reports: [Report], edit failures: List<UploadFailure>) {
-  claim attempt.calls.size == reports.size
-  claim before attempt(_, report) { reports.get(attempt.calls.size) == report }
-
-  for report in reports {
-    if attempt(@upload, report) is some(failure) { failures.push(failure) }
+  // The reports whose latest attempts failed, in the order that they'll be retried.
+  pub readonly waiting: Deque<Report> = Deque(),
+  retry_at: Moment? = none,
+  delivered: ProofOnly<List<Int>> = proof_only([]),
+}
+  // Each of those intervals is either delivered or waiting, just once.
+  claim @first <= @next
+  claim every number: Int {
+    @delivered.count(each => each == number)
+        + @waiting.items().count(report => report.number == number)
+      == if @first <= number < @next { 1 } else { 0 }
   }
+
+pub fn Uploader.new(take upload: Upload, first: Int) -> Uploader {
+  claim result.first == first and result.next == first
+
+  Uploader { upload, first, next: first }
+}
+
+// Makes the first attempt at the next interval, whatever is waiting.
+pub fn Uploader.send_new(edit self, report: Report, now: Moment) -> UploadFailure? {
+  proved require report.number == @next
+
+  claim attempt.calls.size == 1
+  claim before attempt(_, sent) { sent == report and (old self).deliveries(sent.number) == 0 }
+  claim @first == old @first and @next == old @next + 1
+  claim (result is none) == (attempt returned none)
+  claim @waiting.items() == old @waiting.items() + if result is none { [] } else { [report] }
+
+  failure = attempt(@upload, report)
+  @next += 1
+  if failure is none {
+    @delivered = proof_only(@delivered + [report.number])
+  } else {
+    // If new failures put off a retry that's already planned, it might never come.
+    if @waiting.is_empty() { @retry_at = now + @upload.retry_delay }
+    @waiting.push_back(report)
+  }
+
+  failure
+}
+
+// Retries the waiting reports, if that's due. It stops at a failure, since the receiver is probably
+// still down.
+pub fn Uploader.retry(edit self, now: Moment) -> UploadFailure? {
+  spec is_paused = old @retry_at is some(due) and now < due
+
+  claim (attempt called) == (old @waiting.size > 0 and not is_paused)
+  claim @first == old @first and @next == old @next
+
+  if @retry_at is some(due) and now < due { return none }
+  for _ in 0..min(@waiting.size, @upload.retries_per_roll) {
+    if @retry_first() is some(failure) {
+      @retry_at = now + @upload.retry_delay
+      return failure
+    }
+  }
+
+  none
+}
+
+// A report that fails goes to the back, so one that's always rejected can't block the others.
+fn Uploader.retry_first(edit self) -> UploadFailure? {
+  proved require @waiting.size > 0
+
+  spec queue = old @waiting.items()
+
+  claim attempt.calls.size == 1
+  claim before attempt(_, sent) { sent == queue[0] and (old self).deliveries(sent.number) == 0 }
+  claim @first == old @first and @next == old @next
+  claim (result is none) == (attempt returned none)
+  claim @waiting.items() == queue[1..] + if result is none { [] } else { [queue[0]] }
+
+  report = @waiting.remove(0)
+  failure = attempt(@upload, report)
+  if failure is none {
+    @delivered = proof_only(@delivered + [report.number])
+  } else {
+    @waiting.push_back(report)
+  }
+
+  failure
 }
 
 // Returns none if the action succeeded.
@@ -30,3 +116,6 @@ fn attempt(upload: Upload, report: Report) -> UploadFailure? {
 
   none
 }
+
+// How many attempts at this interval have succeeded.
+spec fn Uploader.deliveries(self, number: Int) -> Int { @delivered.count(each => each == number) }

@@ -8,10 +8,12 @@ port Agency {
   store(upload: Str, interval: Int) -> Bool
 }
 
-shared type FakeAgency { stored: List<(Text, Int)> = [] }
+// It refuses the intervals in `rejected`, and whatever the upload named "down" sends.
+shared type FakeAgency { stored: List<(Text, Int)> = [], rejected: List<Int> = [] }
 
 FakeAgency is Agency {
   fn store(edit self, upload: Str, interval: Int) -> Bool {
+    if upload == "down" or @rejected.has(interval) { return false }
     @stored.push((upload, interval))
     true
   }
@@ -26,6 +28,9 @@ fn upload(name: Str) -> Upload {
   }
 }
 
+fn attempted() -> List<Int> { Agency.store.calls.map(call => call.args.interval) }
+fn waiting(counts: Roller) -> List<Int> { counts.pending().map(pending => pending.report.number) }
+
 test "each action gets each closed interval once, in order" {
   roller.run(() => {
     var counts = Roller.new(site, midnight, [upload("city"), upload("state")])
@@ -34,5 +39,78 @@ test "each action gets each closed interval once, in order" {
     expect counts.roll(midnight + 31m).closed.is_empty()
   })
 
-  expect Agency.stored == [("city", 0), ("city", 1), ("state", 0), ("state", 1)]
+  expect Agency.stored == [("city", 0), ("state", 0), ("city", 1), ("state", 1)]
+}
+
+test "a failed upload is reported, and retried after its delay until it succeeds" {
+  roller.run(() => {
+    var counts = Roller.new(site, midnight, [upload("city")])
+    Agency.rejected = [0]
+    failures = counts.roll(midnight + 15m).failures
+    expect failures is [failure] and failure.upload == "city" and failure.interval == 0
+    expect counts.roll(midnight + 16m - 1us).failures.is_empty()
+    expect counts.roll(midnight + 16m).failures.size == 1
+
+    Agency.rejected = []
+    _ = counts.roll(midnight + 17m - 1us)
+    expect waiting(counts) == [0]
+    for time in [17m, 18m, 19m] { _ = counts.roll(midnight + time) }
+    expect waiting(counts) == [] and attempted() == [0, 0, 0]
+  })
+}
+
+test "a new interval goes ahead of a retry" {
+  roller.run(() => {
+    var counts = Roller.new(site, midnight, [upload("city")])
+    Agency.rejected = [0]
+    for time in [15m, 30m] { _ = counts.roll(midnight + time) }
+    expect attempted() == [0, 1, 0] and Agency.stored == [("city", 1)]
+  })
+}
+
+test "an action that's down doesn't hold back or repeat another" {
+  roller.run(() => {
+    var counts = Roller.new(site, midnight, [upload("down"), upload("state")])
+    for time in [15m, 20m, 30m] { _ = counts.roll(midnight + time) }
+    expect Agency.stored == [("state", 0), ("state", 1)]
+    expect counts.pending().map(pending => pending.upload) == ["down", "down"]
+  })
+}
+
+test "a report that's always rejected doesn't block the other retries" {
+  roller.run(() => {
+    var counts = Roller.new(site, midnight, [upload("city")])
+    Agency.rejected = [0, 1, 2]
+    _ = counts.roll(midnight + 45m)
+    Agency.rejected = [0]
+    for time in [46m, 47m] { _ = counts.roll(midnight + time) }
+    expect Agency.stored == [("city", 1), ("city", 2)] and waiting(counts) == [0]
+  })
+}
+
+test "new failures don't put off a retry" {
+  roller.run(() => {
+    var counts = Roller.new(site, midnight, [upload("city")])
+    Agency.rejected = [0]
+    _ = counts.roll(midnight + 15m)
+    Agency.rejected = [1]
+    _ = counts.roll(midnight + 30m)
+    expect Agency.stored == [("city", 0)]
+  })
+}
+
+test "a day's backlog costs one attempt while the receiver is down, and then drains in batches" {
+  roller.run(() => {
+    var counts = Roller.new(site, midnight, [upload("city")])
+    Agency.rejected = List.filled_by(96, number => number)
+    _ = counts.roll(midnight + 24h)
+    _ = counts.roll(midnight + 24h + 1m)
+    expect attempted().size == 97
+
+    Agency.rejected = []
+    for remaining in [86, 76, 66, 56, 46, 36, 26, 16, 6, 0] {
+      _ = counts.roll(midnight + 24h + 2m)
+      expect counts.pending().size == remaining
+    }
+  })
 }
