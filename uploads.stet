@@ -1,6 +1,7 @@
 // Runs an upload action for each closed interval, and retries those that fail.
 
 import error
+import tasks
 import ./counters { Report }
 
 pub data Upload {
@@ -8,12 +9,15 @@ pub data Upload {
   name: Text,
   send: later fn(Report) fails error.Error,
 
+  // An attempt that's still waiting after this long counts as failed.
+  timeout: Duration = 30s,
+
   // How long retries pause after a failure. First attempts never pause.
   retry_delay: Duration = 1m,
 
   // Keeps a long backlog from delaying the next rollover.
   retries_per_roll: Int = 10,
-} where retry_delay > 0s, retries_per_roll > 0
+} where timeout > 0s, retry_delay > 0s, retries_per_roll > 0
 
 pub data UploadFailure { upload: Text, interval: Int, error: error.Error }
 
@@ -110,11 +114,18 @@ fn Uploader.retry_first(edit self) -> UploadFailure? {
 
 // Returns none if the action succeeded.
 fn attempt(upload: Upload, report: Report) -> UploadFailure? {
-  upload.send(report) catch e {
+  send_in_time(upload, report) catch e {
     return UploadFailure { upload: upload.name, interval: report.number, error: e }
   }
 
   none
+}
+
+fn send_in_time(upload: Upload, report: Report) fails error.Error {
+  // An action may ignore an interrupted wait and return as usual, with the report unsent.
+  if tasks.within(upload.timeout, () => upload.send(report)) is :cut_short(_) {
+    fail error.new(504, "the upload timed out or was canceled")
+  }
 }
 
 // How many attempts at this interval have succeeded.

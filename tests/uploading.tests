@@ -1,5 +1,6 @@
 import error
 import roller { Detection, Report, Roller, Site, Upload }
+import tasks
 
 const midnight = Moment.epoch()
 const site = Site { origin: midnight, detectors: ["north"], gap_threshold: 1m }
@@ -112,5 +113,28 @@ test "a day's backlog costs one attempt while the receiver is down, and then dra
       _ = counts.roll(midnight + 24h + 2m)
       expect counts.pending().size == remaining
     }
+  })
+}
+
+test "an action that hangs is cut off, and counts as failed even if it then returns" {
+  started = Clock.monotonic()
+  roller.run(() => {
+    hung = Upload { name: "hung", send: _ => { _ = tasks.sleep(24h) }, timeout: 5s }
+    var counts = Roller.new(site, midnight, [hung, upload("state")])
+    expect counts.roll(midnight + 15m).failures is [failure] and failure.error.status == 504
+    expect waiting(counts) == [0] and Agency.stored == [("state", 0)]
+  })
+
+  expect Clock.monotonic() - started == 5s
+}
+
+test "a roll that's canceled keeps what it couldn't send" {
+  roller.run(() => {
+    slow = Upload { name: "slow", send: _ => { _ = tasks.sleep(2s) } }
+    var counts = Roller.new(site, midnight, [slow])
+    _ = tasks.within(3s, () => counts.roll(midnight + 45m))
+    expect waiting(counts) == [1, 2]
+    _ = counts.roll(midnight + 46m)
+    expect waiting(counts) == []
   })
 }
