@@ -152,36 +152,11 @@ pub fn Counter.heartbeat(edit self, detector: Str, at: Moment) fails Refusal {
 
 // Closes the oldest open interval, unless it or its grace period is still running.
 pub fn Counter.close_next(edit self, now: Moment) -> Report? {
-  spec origin = old @site.origin
-  spec end_micros = start_micros(origin, old @oldest + 1)
-
-  claim (result is not none) == (now.micros() >= end_micros + @site.grace.micros())
+  claim (result is not none) == (old self).is_due(old @oldest, now)
   claim if result is none { identical(self, old self) }
-  claim @accepted == old @accepted and @site == old @site
-  claim every name: Text { @heard(name) == (old self).heard(name) }
+  claim @has_same_messages(old self)
   claim if result is some(report) {
-    report.number == old @oldest
-      and @oldest == old @oldest + 1
-      and report.start.micros() == start_micros(origin, report.number)
-      and report.end.micros() == end_micros
-  }
-
-  claim if result is some(report) {
-    report.tally().total == total_in(@accepted, origin, report.number) and every bin: Bin {
-      report.tally().count(bin) == count_in(@accepted, origin, report.number, bin)
-    }
-  }
-
-  claim if result is some(report) {
-    every name: Text {
-      report.blames(name)
-        == (@site.detectors.has(name)
-          and was_overdue(@heard(name), @site.gap_threshold, report.start, report.end))
-    }
-  }
-
-  claim if result is some(report) and report.outcome is :dropout(dropout) {
-    dropout.silent_detectors.size > 0
+    report.number == old @oldest and @oldest == old @oldest + 1 and @is_true_report(report)
   }
 
   // A dead loop never looks like an empty road.
@@ -242,6 +217,43 @@ fn check_all(
   }
 
   silent
+}
+
+// Whether an interval and its grace period are both over.
+pub spec fn Counter.is_due(self, number: Int, now: Moment) -> Bool {
+  now.micros() >= start_micros(@site.origin, number + 1) + @site.grace.micros()
+}
+
+// Whether a report has the right times, counts and silent detectors, for all the messages so far.
+pub spec fn Counter.is_true_report(self, report: Report) -> Bool {
+  origin = @site.origin
+  has_times = report.start.micros() == start_micros(origin, report.number)
+    and report.end.micros() == start_micros(origin, report.number + 1)
+
+  has_total = report.tally().total == total_in(@accepted, origin, report.number)
+  has_counts = every bin: Bin {
+    report.tally().count(bin) == count_in(@accepted, origin, report.number, bin)
+  }
+
+  has_silences = every name: Text {
+    report.blames(name)
+      == (@site.detectors.has(name)
+        and was_overdue(@heard(name), @site.gap_threshold, report.start, report.end))
+  }
+
+  has_cause = if report.outcome is :dropout(dropout) {
+    dropout.silent_detectors.size > 0
+  } else {
+    true
+  }
+
+  has_times and has_total and has_counts and has_silences and has_cause
+}
+
+pub spec fn Counter.has_same_messages(self, other: Counter) -> Bool {
+  @site == other.site
+    and @accepted == other.accepted
+    and every name: Text { @heard(name) == other.heard(name) }
 }
 
 // The start of the first interval, and then every heartbeat that this detector has sent.

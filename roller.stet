@@ -42,6 +42,11 @@ pub fn run<R: Owned, E>(work: scope fn() -> R fails E) -> R fails E { runs.keepi
 // The first interval is the one that `now` belongs to.
 pub fn Roller.new(take site: Site, now: Moment, take actions: List<Upload>) -> Roller
     fails SetupError {
+  claim if succeeds { result.uploaders.size == old actions.size }
+  claim if succeeds {
+    every uploader in result.uploaders { uploader.first == result.counter.oldest }
+  }
+
   counter = Counter.new(site, now)
   var uploaders = List<Uploader>()
   for upload in take actions { uploaders.push(Uploader.new(upload, counter.oldest)) }
@@ -59,8 +64,23 @@ pub fn Roller.heartbeat(edit self, detector: Str, at: Moment) fails Refusal {
 // Closes every interval that's due by `now`, and runs each upload action for it. Then it retries
 // the uploads that are due. Call it every second or so.
 pub fn Roller.roll(edit self, now: Moment) -> Rollover uses tasks {
+  claim @counter.oldest == old @counter.oldest + result.closed.size
+  claim every at, report in result.closed { report.number == old @counter.oldest + at }
+  claim every report in result.closed { @counter.is_due(report.number, now) }
+  claim not @counter.is_due(@counter.oldest, now)
+  claim every report in result.closed { (old @counter).is_true_report(report) }
+  claim @counter.has_same_messages(old @counter) and @uploaders.size == old @uploaders.size
+
+  // What's uploaded is what was closed.
+  claim before Uploader.send_new(_, report) { (old @counter).is_true_report(report) }
+
   var closed = List<Report>(), failures = List<UploadFailure>()
   while @counter.close_next(now) is some(report) {
+    invariant @counter.has_same_messages(old @counter)
+    invariant @counter.oldest == old @counter.oldest + closed.size
+    invariant every at, each in closed { each.number == old @counter.oldest + at }
+    invariant every each in closed { (old @counter).is_true_report(each) }
+
     for edit uploader in @uploaders {
       if uploader.send_new(report, now) is some(failure) { failures.push(failure) }
     }
