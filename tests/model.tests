@@ -1,0 +1,114 @@
+// Compares a Roller with a slow model that keeps every message. The model's times are whole minutes
+// from the origin, so it can look at each minute in turn.
+
+import roller { Bin, Detection, Outcome, Roller, Site }
+
+const origin = Moment.epoch() + 7m
+
+type Minute = Int where -25 <= it <= 50
+type Threshold = Int where 1 <= it <= 20
+type Grace = Int where 0 <= it <= 20
+type Detector = north | south
+type Lane = Int where 1 <= it <= 2
+type Class = car | truck
+
+data Vehicle { detector: Detector, lane: Lane, class: Class, minute: Minute }
+
+// Single heartbeats alone would seldom make a complete interval, so `steady` sends a run of them.
+type Step = detect(Vehicle) | beat(Detector, Minute) | steady(Minute, Minute) | roll(Minute)
+
+type Model {
+  threshold: Int,
+  open_from: Int = -15,
+  vehicles: List<Vehicle> = [],
+  beats: List<(Detector, Int)> = [(:north, -15), (:south, -15)],
+}
+
+fn Model.was_silent(self, detector: Detector) -> Bool {
+  for minute in @open_from + 1..=@open_from + 15 {
+    if not @beats.any(((who, at)) => who == detector and minute - @threshold <= at < minute) {
+      return true
+    }
+  }
+
+  false
+}
+
+fn Model.close(edit self, outcome: Outcome) {
+  silent = Detector.all.filter(detector => @was_silent(detector)).map(detector => detector.name)
+  tally = match outcome {
+    :complete(counted) => {
+      expect silent.is_empty()
+      counted
+    }
+    :dropout(dropout) => {
+      expect not silent.is_empty() and dropout.silent_detectors.join(" ") == silent.join(" ")
+      dropout.partial
+    }
+  }
+
+  vehicles = @vehicles.filter(vehicle => @open_from <= vehicle.minute < @open_from + 15)
+  var counts = Map<Bin, Int>()
+  for vehicle in vehicles {
+    counts.increment(Bin { lane: vehicle.lane, class: vehicle.class.name })
+  }
+
+  expect tally.counts == counts and tally.total == vehicles.size
+  @open_from += 15
+}
+
+fn time(minute: Int) -> Moment { origin + 1m * minute }
+
+fn beat(edit counts: Roller, edit model: Model, detector: Detector, minute: Int) {
+  counts.heartbeat(detector.name, time(minute))
+  model.beats.push((detector, minute))
+}
+
+test "a Roller agrees with the model" (threshold: Threshold, grace: Grace, steps: List<Step>) {
+  site = Site {
+    origin,
+    detectors: ["north", "south"],
+    gap_threshold: 1m * threshold,
+    grace: 1m * grace,
+  }
+
+  roller.run(() => {
+    var counts = Roller.new(site, time(-10), []), model = Model { threshold }
+    for step in steps + [:roll(50)] {
+      match step {
+        :detect(vehicle) => {
+          Vehicle { detector, lane, class, minute } = vehicle
+          detection = Detection {
+            detector: detector.name,
+            lane,
+            class: class.name,
+            at: time(minute),
+          }
+
+          if minute < model.open_from {
+            expect counts.detect(detection) fails :too_late
+          } else {
+            counts.detect(detection)
+            model.vehicles.push(vehicle)
+          }
+        }
+        :beat(detector, minute) => beat(edit counts, edit model, detector, minute)
+        :steady(first, last) => for minute in first..=last {
+          for detector in Detector.all { beat(edit counts, edit model, detector, minute) }
+        }
+        :roll(minute) => {
+          for report in counts.roll(time(minute)).closed {
+            expect report.start == time(model.open_from)
+              and report.end == time(model.open_from + 15)
+            expect report.number * 15 == model.open_from
+            expect roller.interval_of(origin, report.start) == report.number
+            model.close(report.outcome)
+            expect model.open_from + grace <= minute
+          }
+
+          expect minute < model.open_from + 15 + grace
+        }
+      }
+    }
+  })
+}
