@@ -1,5 +1,6 @@
 // Keeps the open intervals, and closes them in order. It uses no ports, so it's told the time.
 
+import json { Json }
 import ./intervals { interval_length, interval_of, is_within, start_micros }
 import ./tallies { Bin, Tally }
 import ./watches { Watch, was_overdue }
@@ -53,6 +54,8 @@ Refusal is Shown {
 
 // A closed interval, which includes `start` and leaves out `end`.
 pub data Report { number: Int, start: Moment, end: Moment, outcome: Outcome }
+
+Report is Json
 
 // A dropout's tally is kept in a case of its own, so that it can't be mistaken for a full count.
 pub type Outcome = complete(Tally) | dropout(Dropout)

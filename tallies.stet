@@ -1,5 +1,6 @@
 // The vehicles that were counted in one interval.
 
+import json { Json }
 import maps
 
 pub data Bin { lane: Int, class: Text }
@@ -8,7 +9,9 @@ pub data Bin { lane: Int, class: Text }
 pub type Tally { pub readonly counts: Map<Bin, Int> = Map(), pub readonly total: Int = 0 }
   claim @total == maps.sum(@counts, count => count)
 
-pub fn Tally.new() -> Tally { Tally {} }
+pub Tally is Json
+
+internal fn Tally.new() -> Tally { Tally {} }
 
 pub fn Tally.count(self, bin: Bin) -> Int { @counts.get(bin) else 0 }
 
