@@ -80,6 +80,7 @@ pub fn Roller.roll(edit self, now: Moment) -> Rollover uses tasks {
     invariant @counter.oldest == old @counter.oldest + closed.size
     invariant every at, each in closed { each.number == old @counter.oldest + at }
     invariant every each in closed { (old @counter).is_true_report(each) }
+    decreases max(0, now.micros() - intervals.start_micros(@counter.site.origin, @counter.oldest))
 
     for edit uploader in @uploaders {
       if uploader.send_new(report, now) is some(failure) { failures.push(failure) }
