@@ -23,3 +23,20 @@
 5. Each upload action gets each closed interval, first in interval order, and never again once it has
    succeeded.
 6. A failed upload is kept until it succeeds, and doesn't hold back later intervals or other actions.
+
+## Other rules
+- Only heartbeats show that a detector is alive. Detections don't, since a faulty loop can chatter.
+- A gap of exactly the threshold isn't a dropout.
+- One silent detector makes the whole interval a dropout, for all lanes.
+- Until a detector's first heartbeat, its silence is measured from the start of the first interval. So
+  an interval that was joined more than the threshold after its start is a dropout.
+- A heartbeat for a closed interval is accepted. It doesn't change that interval, but may shorten a
+  silence in the next.
+- A message from the future is kept for its own interval, and closes nothing.
+- A `now` that goes back closes nothing and reopens nothing.
+- Detections have no ids, so one that's handed over twice is counted twice.
+- Lanes are numbered across the whole site. Any number is a lane, and any text is a class.
+- A lane and class with no vehicles has no entry in a report's counts.
+- A site is refused if it has no detectors, two with one name, a threshold that isn't positive or a
+  negative grace period, or if its first interval would start before the earliest Moment.
+- Retries never give up. A report that fails again goes behind the others that are waiting.

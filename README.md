@@ -1,2 +1,101 @@
 # roller
-Bins vehicle detections into fifteen-minute counts for each lane and class.
+A Stet package that bins vehicle detections into fifteen-minute counts for each lane and class. As
+each interval closes, it runs your upload actions, and retries those that fail. If a detector's
+heartbeats had a gap, the interval is reported as a dropout, so a dead loop isn't taken for an empty
+road.
+
+Add it with `stet add DIR traffic/roller`, where DIR is this folder. Then write `may use tasks` below
+its entry in your package.stet, which it needs to run uploads.
+
+demo/main.stet replays an hour with a dropout and a retry. This program posts one interval to the
+address in AGENCY_URL, with the token in AGENCY_TOKEN, once your own limits allow those:
+
+```stet
+import json
+import traffic/roller { Detection, Roller, Site, Upload }
+import web
+
+fn main() {
+  agency = web.from_env(url: "AGENCY_URL", bearer: "AGENCY_TOKEN")
+  site = Site { origin: Moment.epoch(), detectors: ["north"], gap_threshold: 90s, grace: 5s }
+  start = Moment.from_seconds(1_799_308_800)
+
+  roller.run(() => {
+    post = Upload {
+      name: "agency",
+      send: report => {
+        // A retry has the same key, so the receiver can tell that it's a repeat.
+        _ = agency.request("/counts", web.Request {
+          method: "POST",
+          headers: [("idempotency-key", "main-street-{report.number}")],
+          body: :json(json.encode(report)),
+        })
+      },
+    }
+
+    var counts = Roller.new(site, start, [post])
+    for minute in 0..=16 {
+      now = start + 1m * minute
+
+      // Hand over all the messages that had arrived by `now`, and then roll.
+      counts.heartbeat("north", now) catch e { Log.line("heartbeat refused: {e}") }
+      car = Detection { detector: "north", lane: 1, class: "car", at: now }
+      counts.detect(car) catch e { Log.line("detection refused: {e}") }
+
+      for failure in counts.roll(now).failures { Log.line("will retry: {failure.error}") }
+    }
+
+    if not counts.pending().is_empty() { Log.line("some intervals weren't uploaded") }
+  })
+}
+```
+It sends this. A dropout's outcome is `{"dropout":{"silent_detectors":[…],"partial":{…}}}` instead,
+where `partial` has the vehicles that were detected anyway.
+```json
+{"number":1999232,"start":"2027-01-07T08:00:00.000Z","end":"2027-01-07T08:15:00.000Z",
+ "outcome":{"complete":{"counts":[[{"lane":1,"class":"car"},15]],"total":15}}}
+```
+
+## Calls
+| Call | What it does |
+|-|-|
+| `roller.run(work)` | Runs the code that makes and uses a Roller. Upload actions can't be kept outside it. |
+| `Roller.new(site, now, uploads)` | Starts with the interval that `now` belongs to. |
+| `detect(detection)` | Counts a vehicle. It fails if the detector is unknown, or the interval is no longer open. |
+| `heartbeat(detector, at)` | Records that a detector was alive. It fails if the detector is unknown. |
+| `roll(now)` | Closes and uploads the intervals that are due, and then retries. It returns the closed reports and the failed attempts. |
+| `pending()` | Lists the uploads that are waiting for a retry. |
+| `roller.interval_of(origin, at)` | Returns the number of a timestamp's interval. |
+
+- The package never reads the date. Call `roll` every second or so with a clock that you trust, since
+  it closes every interval up to that time, for good.
+- Messages may come in any order. An interval stays open for the site's `grace` (0s) after its end.
+- `roll` waits for the actions, one at a time. An attempt fails after its Upload's `timeout` (30s).
+  Retries then pause for `retry_delay` (1m), counted from that roll's `now`, so keep it longer than the
+  timeout. Each roll makes at most `retries_per_roll` (10) for each action, and stops at a failure.
+- A retried interval may arrive after later ones, or twice if a reply was lost.
+- Everything is in memory. Save `pending()` before your program ends, if you need those reports.
+
+## What's proved
+- Every timestamp belongs to exactly one interval, found by floor division from the origin.
+- A detection is accepted exactly when its detector is listed and its interval is open. A refused one
+  changes nothing.
+- A closed interval's count for each lane and class is the number of those detections that were
+  accepted for it. The counts add up to its total, which is the number of all of them.
+- An interval that contains a heartbeat gap over the threshold is a dropout. A dropout names exactly
+  the detectors whose silence was over the threshold at some time in the interval, and there's at
+  least one.
+- `roll` closes exactly the intervals that are due, once each and in order.
+- Each action gets a first attempt at each closed interval, in order, whatever has failed before. The
+  interval then waits for a retry until an attempt succeeds, and isn't attempted again after that.
+
+## What's only tested
+- That an attempt calls the action, and counts a failure, a timeout or a cancel as failed.
+- When retries happen, `pending()`, the failures that `roll` returns, and the JSON.
+- Which sites are refused, and that Roller's `new`, `detect` and `heartbeat` pass their arguments to
+  the proved code.
+
+The tests include a comparison with a plain model, uploads under simulated network faults, and a year
+of ten million detections.
+
+At run time, an Upload whose timeout, delay or number of retries isn't positive panics where it's made.
