@@ -24,7 +24,11 @@ pub type UploadFailure = uploads.UploadFailure
 pub const interval_length: Duration = intervals.interval_length
 
 // Returns the number of the interval that a time belongs to. Number 0 starts at the origin.
-pub fn interval_of(origin: Moment, at: Moment) -> Int { intervals.interval_of(origin, at) }
+pub fn interval_of(origin: Moment, at: Moment) -> Int {
+  claim intervals.is_within(origin, result, at)
+
+  intervals.interval_of(origin, at)
+}
 
 // It's unique because a copy would upload the same intervals again.
 pub unique type Roller { counter: Counter, uploaders: List<Uploader> }
@@ -70,6 +74,9 @@ pub fn Roller.roll(edit self, now: Moment) -> Rollover uses tasks {
   claim not @counter.is_due(@counter.oldest, now)
   claim every report in result.closed { (old @counter).is_true_report(report) }
   claim @counter.has_same_messages(old @counter) and @uploaders.size == old @uploaders.size
+
+  // No action starts over, which would forget the uploads that it owes.
+  claim every at, uploader in @uploaders { uploader.first == (old @uploaders)[at].first }
 
   // What's uploaded is what was closed.
   claim before Uploader.send_new(_, report) { (old @counter).is_true_report(report) }
