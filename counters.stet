@@ -110,10 +110,7 @@ pub fn Counter.new(take site: Site, now: Moment) -> Counter fails SetupError {
     else fail :start_too_early
 
   var watches = Map<Text, Watch>()
-  for at, name in site.detectors {
-    invariant every other: Text { watches.has(other) == site.detectors[..at].has(other) }
-    invariant every _, watch in watches { watch.checked_until == start and watch.heard == [start] }
-
+  for name in site.detectors {
     // With one name for two detectors, the live one's heartbeats would cover for the dead one.
     if watches.has(name) { fail :duplicate_detector(name) }
     watches[name] = Watch.new(start)

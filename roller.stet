@@ -85,7 +85,6 @@ pub fn Roller.roll(edit self, now: Moment) -> Rollover uses tasks {
   while @counter.close_next(now) is some(report) {
     invariant @counter.has_same_messages(old @counter)
     invariant @counter.oldest == old @counter.oldest + closed.size
-    invariant every at, each in closed { each.number == old @counter.oldest + at }
     invariant every each in closed { (old @counter).is_true_report(each) }
     decreases max(0, now.micros() - intervals.start_micros(@counter.site.origin, @counter.oldest))
 

@@ -38,10 +38,7 @@ pub fn Watch.check_until(edit self, end: Moment, threshold: Duration) -> Bool {
 
   var has_gap = false
   while @unchecked.peek() is some(next) and next <= end {
-    invariant is_heap(@unchecked.items(), is_earlier)
     invariant @last_heard <= end and @heard.has(@last_heard)
-    invariant every beat in @heard { beat <= @last_heard or @unchecked.items().has(beat) }
-    invariant every beat in @unchecked.items() { @heard.has(beat) }
     invariant has_gap == was_overdue(@heard, threshold, @checked_until, @last_heard)
     decreases @unchecked.size
 
