@@ -123,6 +123,7 @@ pub fn Counter.detect(edit self, detection: Detection) fails Refusal {
   spec is_open = detection.at.micros() >= start_micros(old @site.origin, old @oldest)
 
   claim succeeds == (@site.detectors.has(detection.detector) and is_open)
+  claim (fails :unknown_detector) == not @site.detectors.has(detection.detector)
   claim if succeeds { @accepted == old @accepted + [detection] } else { identical(self, old self) }
   claim @oldest == old @oldest and @site == old @site and identical(@watches, old @watches)
 
@@ -257,7 +258,7 @@ pub spec fn Counter.has_same_messages(self, other: Counter) -> Bool {
 }
 
 // The start of the first interval, and then every heartbeat that this detector has sent.
-spec fn Counter.heard(self, detector: Str) -> [Moment] {
+pub spec fn Counter.heard(self, detector: Str) -> [Moment] {
   if @watches.get(detector) is some(watch) { watch.heard } else { [] }
 }
 

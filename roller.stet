@@ -58,10 +58,42 @@ pub fn Roller.new(take site: Site, now: Moment, take actions: List<Upload>) -> R
 }
 
 // Adds a vehicle to the interval of its timestamp.
-pub fn Roller.detect(edit self, detection: Detection) fails Refusal { @counter.detect(detection) }
+pub fn Roller.detect(edit self, detection: Detection) fails Refusal {
+  spec before = old @counter
+  spec is_known = before.site.detectors.has(detection.detector)
+  spec is_open = detection.at.micros() >= intervals.start_micros(before.site.origin, before.oldest)
+
+  claim if not is_known {
+    fails :unknown_detector
+  } else if not is_open {
+    fails :too_late
+  } else {
+    succeeds
+  }
+
+  claim if succeeds { @counter.accepted == before.accepted + [detection] }
+  claim if fails { identical(@counter, before) }
+  claim @counter.site == before.site and @counter.oldest == before.oldest
+  claim every name: Text { @counter.heard(name) == before.heard(name) }
+  claim identical(@uploaders, old @uploaders)
+
+  @counter.detect(detection)
+}
 
 // Records that a detector was alive at this time.
 pub fn Roller.heartbeat(edit self, detector: Str, at: Moment) fails Refusal {
+  spec before = old @counter
+
+  claim if before.site.detectors.has(detector) { succeeds } else { fails :unknown_detector }
+  claim if succeeds { @counter.heard(detector) == before.heard(detector) + [at] }
+  claim if fails { identical(@counter, before) }
+  claim every other: Text {
+    other == detector or @counter.heard(other) == before.heard(other)
+  }
+
+  claim @counter.site == before.site and @counter.oldest == before.oldest
+  claim @counter.accepted == before.accepted and identical(@uploaders, old @uploaders)
+
   @counter.heartbeat(detector, at)
 }
 
