@@ -93,14 +93,8 @@ pub type Counter {
 
 // The first interval is the one that `now` belongs to.
 pub fn Counter.new(take site: Site, now: Moment) -> Counter fails SetupError {
-  claim if succeeds {
-    is_within(result.site.origin, result.oldest, now) and result.accepted == []
-  }
-
-  claim if succeeds { result.site == old site }
-  claim if succeeds {
-    every name in result.site.detectors { result.heard(name) == [result.start] }
-  }
+  claim succeeds == (old site).is_usable_at(now)
+  claim if succeeds { result.is_new(old site, now) }
 
   if site.detectors.is_empty() { fail :no_detectors }
   if site.gap_threshold <= 0s { fail :threshold_not_positive }
@@ -218,6 +212,24 @@ fn check_all(
   }
 
   silent
+}
+
+// Whether counting can start at this site and time.
+pub spec fn Site.is_usable_at(self, now: Moment) -> Bool {
+  has_names = @detectors.size > 0
+    and every i in 0..@detectors.size { not @detectors[..i].has(@detectors[i]) }
+
+  earliest = -(1 << 59)
+  has_start = start_micros(@origin, interval_of(@origin, now)) >= earliest
+  has_names and @gap_threshold > 0s and @grace >= 0s and has_start
+}
+
+// Whether this has just started at a site, in the interval of `now`, and has had no messages.
+pub spec fn Counter.is_new(self, site: Site, now: Moment) -> Bool {
+  @site == site
+    and is_within(site.origin, @oldest, now)
+    and @accepted == []
+    and every name in site.detectors { @heard(name) == [@start] }
 }
 
 // Whether an interval and its grace period are both over.

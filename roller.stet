@@ -46,9 +46,13 @@ pub fn run<R: Owned, E>(work: scope fn() -> R fails E) -> R fails E { runs.keepi
 // The first interval is the one that `now` belongs to.
 pub fn Roller.new(take site: Site, now: Moment, take actions: List<Upload>) -> Roller
     fails SetupError {
+  claim succeeds == (old site).is_usable_at(now)
+  claim if succeeds { result.counter.is_new(old site, now) }
   claim if succeeds { result.uploaders.size == old actions.size }
   claim if succeeds {
-    every uploader in result.uploaders { uploader.first == result.counter.oldest }
+    every at, uploader in result.uploaders {
+      uploader.first == result.counter.oldest and identical(uploader.upload, (old actions)[at])
+    }
   }
 
   counter = Counter.new(site, now)

@@ -42,7 +42,7 @@ pub type Uploader {
   }
 
 pub fn Uploader.new(take upload: Upload, first: Int) -> Uploader {
-  claim result.first == first and result.next == first
+  claim result.first == first and result.next == first and identical(result.upload, old upload)
 
   Uploader { upload, first, next: first }
 }

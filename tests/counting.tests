@@ -45,3 +45,18 @@ test "a heartbeat's time is kept to the microsecond" {
       and (report.outcome is :dropout(_)) == (late_by > 0us)
   })
 }
+
+test "counting starts with the interval that the time belongs to" {
+  (now, start) = each((noon - 1us, noon - 15m), (noon, noon), (noon + 15m - 1us, noon))
+  roller.run(() => {
+    var counts = Roller.new(site, now, [])
+    expect counts.roll(start + 15m).closed is [report] and report.start == start
+  })
+}
+
+test "a site that's refused fails the whole run" {
+  unusable = Site { ..site, detectors: [] }
+  expect roller.run(() => { _ = Roller.new(unusable, noon, []) }) fails :no_detectors
+}
+
+expect roller.interval_length == 15m
