@@ -53,9 +53,16 @@ pub fn Uploader.send_new(edit self, report: Report, now: Moment) -> UploadFailur
 
   claim attempt.calls.size == 1
   claim before attempt(_, sent) { sent == report and (old self).deliveries(sent.number) == 0 }
-  claim @first == old @first and @next == old @next + 1
+  claim @is_same_action(old self) and @next == old @next + 1
   claim (result is none) == (attempt returned none)
   claim @waiting.items() == old @waiting.items() + if result is none { [] } else { [report] }
+  claim if result is some(failure) { @upload.failed_at(report, failure) }
+  claim @retry_at
+    == if result is not none and old @waiting.size == 0 {
+      now + @upload.retry_delay
+    } else {
+      old @retry_at
+    }
 
   failure = attempt(@upload, report)
   @next += 1
@@ -73,13 +80,39 @@ pub fn Uploader.send_new(edit self, report: Report, now: Moment) -> UploadFailur
 // Retries the waiting reports, if that's due. It stops at a failure, since the receiver is probably
 // still down.
 pub fn Uploader.retry(edit self, now: Moment) -> UploadFailure? {
-  spec is_paused = old @retry_at is some(due) and now < due
+  spec queue = old @waiting.items()
+  spec is_due = (old self).is_retry_due(now)
+  spec batch = if is_due { min(queue.size, old @upload.retries_per_roll) } else { 0 }
 
-  claim (attempt called) == (old @waiting.size > 0 and not is_paused)
-  claim @first == old @first and @next == old @next
+  claim (attempt called) == is_due
+  claim @is_same_action(old self) and @next == old @next
+
+  // It goes through the oldest reports, to the end of a batch or the first failure.
+  claim before attempt(_, sent) { queue.get(attempt.calls.size) == sent }
+  claim if result is none {
+    attempt.calls.size == batch
+      and @waiting.items() == queue[batch..]
+      and @retry_at == old @retry_at
+  }
+
+  claim if result is some(failure) {
+    tried = attempt.calls.size
+    1 <= tried <= batch
+      and @upload.failed_at(queue[tried - 1], failure)
+      and @waiting.items() == queue[tried..] + [queue[tried - 1]]
+      and @retry_at == now + @upload.retry_delay
+  }
+
+  // A report leaves the queue only for an attempt that succeeded.
+  claim attempt.calls.count(call => call.result is some(none)) == queue.size - @waiting.size
 
   if @retry_at is some(due) and now < due { return none }
-  for _ in 0..min(@waiting.size, @upload.retries_per_roll) {
+  for done in 0..min(@waiting.size, @upload.retries_per_roll) {
+    invariant @is_same_action(old self) and @retry_at == old @retry_at
+    invariant @waiting.items() == queue[done..]
+    invariant attempt.calls.size == done
+    invariant attempt.calls.count(call => call.result is some(none)) == done
+
     if @retry_first() is some(failure) {
       @retry_at = now + @upload.retry_delay
       return failure
@@ -97,8 +130,9 @@ fn Uploader.retry_first(edit self) -> UploadFailure? {
 
   claim attempt.calls.size == 1
   claim before attempt(_, sent) { sent == queue[0] and (old self).deliveries(sent.number) == 0 }
-  claim @first == old @first and @next == old @next
+  claim @is_same_action(old self) and @next == old @next and @retry_at == old @retry_at
   claim (result is none) == (attempt returned none)
+  claim if result is some(failure) { @upload.failed_at(queue[0], failure) }
   claim @waiting.items() == queue[1..] + if result is none { [] } else { [queue[0]] }
 
   report = @waiting.remove(0)
@@ -126,6 +160,20 @@ fn send_in_time(upload: Upload, report: Report) fails error.Error {
   if tasks.within(upload.timeout, () => upload.send(report)) is :cut_short(_) {
     fail error.new(504, "the upload timed out or was canceled")
   }
+}
+
+// Whether a report is waiting, and retries aren't paused.
+pub spec fn Uploader.is_retry_due(self, now: Moment) -> Bool {
+  @waiting.size > 0 and not (@retry_at is some(due) and now < due)
+}
+
+pub spec fn Uploader.is_same_action(self, other: Uploader) -> Bool {
+  identical(@upload, other.upload) and @first == other.first
+}
+
+// Whether a failure names this action and this report.
+pub spec fn Upload.failed_at(self, report: Report, failure: UploadFailure) -> Bool {
+  failure.upload == @name and failure.interval == report.number
 }
 
 // How many attempts at this interval have succeeded.

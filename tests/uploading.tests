@@ -138,3 +138,17 @@ test "a roll that's canceled keeps what it couldn't send" {
     expect waiting(counts) == []
   })
 }
+
+test "an action's own delay and batch size are used after each failure" {
+  roller.run(() => {
+    patient = Upload { ..upload("city"), retry_delay: 5m, retries_per_roll: 2 }
+    var counts = Roller.new(site, midnight, [patient])
+    Agency.rejected = [0, 1, 2]
+    for time in [45m, 50m - 1us, 50m] { _ = counts.roll(midnight + time) }
+    expect attempted() == [0, 1, 2, 0]
+
+    Agency.rejected = []
+    for time in [55m - 1us, 55m] { _ = counts.roll(midnight + time) }
+    expect Agency.stored == [("city", 1), ("city", 2)] and waiting(counts) == [0]
+  })
+}
