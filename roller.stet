@@ -112,7 +112,15 @@ pub fn Roller.roll(edit self, now: Moment) -> Rollover uses tasks {
   claim @counter.has_same_messages(old @counter) and @uploaders.size == old @uploaders.size
 
   // No action starts over, which would forget the uploads that it owes.
-  claim every at, uploader in @uploaders { uploader.first == (old @uploaders)[at].first }
+  claim every at, uploader in @uploaders { uploader.is_same_action((old @uploaders)[at]) }
+
+  // Every action whose retry is due gets it, whatever happens to the other actions.
+  claim every at, uploader in @uploaders {
+    uploader.has_retried((old @uploaders)[at], now, result.failures)
+  }
+
+  claim before Uploader.retry(_, time) { time == now }
+  claim before Uploader.send_new(_, _, time) { time == now }
 
   // What's uploaded is what was closed.
   claim before Uploader.send_new(_, report) { (old @counter).is_true_report(report) }
@@ -122,6 +130,8 @@ pub fn Roller.roll(edit self, now: Moment) -> Rollover uses tasks {
     invariant @counter.has_same_messages(old @counter)
     invariant @counter.oldest == old @counter.oldest + closed.size
     invariant every each in closed { (old @counter).is_true_report(each) }
+    invariant @uploaders.size == old @uploaders.size
+    invariant every at, uploader in @uploaders { uploader.keeps_retry_of((old @uploaders)[at]) }
     decreases max(0, now.micros() - intervals.start_micros(@counter.site.origin, @counter.oldest))
 
     for edit uploader in @uploaders {
@@ -132,7 +142,14 @@ pub fn Roller.roll(edit self, now: Moment) -> Rollover uses tasks {
   }
 
   // Retries come last, so that a new interval doesn't wait for them.
-  for edit uploader in @uploaders {
+  spec uploaded = @uploaders
+  for at, edit uploader in @uploaders {
+    invariant every done in 0..at {
+      @uploaders[done].has_retried((old @uploaders)[done], now, failures)
+    }
+
+    invariant every rest in at..uploaded.size { identical(@uploaders[rest], uploaded[rest]) }
+
     if uploader.retry(now) is some(failure) { failures.push(failure) }
   }
 

@@ -103,6 +103,12 @@ pub fn Uploader.retry(edit self, now: Moment) -> UploadFailure? {
       and @retry_at == now + @upload.retry_delay
   }
 
+  // So the oldest one is always attempted.
+  claim if is_due {
+    @deliveries(queue[0].number) == 1
+      or (result is some(failure) and @upload.failed_at(queue[0], failure))
+  }
+
   // A report leaves the queue only for an attempt that succeeded.
   claim attempt.calls.count(call => call.result is some(none)) == queue.size - @waiting.size
 
@@ -110,6 +116,7 @@ pub fn Uploader.retry(edit self, now: Moment) -> UploadFailure? {
   for done in 0..min(@waiting.size, @upload.retries_per_roll) {
     invariant @is_same_action(old self) and @retry_at == old @retry_at
     invariant @waiting.items() == queue[done..]
+    invariant done == 0 or @deliveries(queue[0].number) == 1
     invariant attempt.calls.size == done
     invariant attempt.calls.count(call => call.result is some(none)) == done
 
@@ -134,6 +141,7 @@ fn Uploader.retry_first(edit self) -> UploadFailure? {
   claim (result is none) == (attempt returned none)
   claim if result is some(failure) { @upload.failed_at(queue[0], failure) }
   claim @waiting.items() == queue[1..] + if result is none { [] } else { [queue[0]] }
+  claim @delivered == old @delivered + if result is none { [queue[0].number] } else { [] }
 
   report = @waiting.remove(0)
   failure = attempt(@upload, report)
@@ -178,3 +186,24 @@ pub spec fn Upload.failed_at(self, report: Report, failure: UploadFailure) -> Bo
 
 // How many attempts at this interval have succeeded.
 spec fn Uploader.deliveries(self, number: Int) -> Int { @delivered.count(each => each == number) }
+
+// Whether the report that was due for a retry, if any, is now delivered or has one of these
+// failures.
+pub spec fn Uploader.has_retried(
+  self,
+  before: Uploader,
+  now: Moment,
+  failures: [UploadFailure],
+) -> Bool {
+  if not before.is_retry_due(now) { return true }
+  report = before.waiting.items()[0]
+  @deliveries(report.number) == 1 or failures.any(failure => @upload.failed_at(report, failure))
+}
+
+// Whether a retry that was planned before is still planned, for the same report and time.
+pub spec fn Uploader.keeps_retry_of(self, before: Uploader) -> Bool {
+  before.waiting.size == 0
+    or (@waiting.size > 0
+      and @waiting.items()[0] == before.waiting.items()[0]
+      and @retry_at == before.retry_at)
+}

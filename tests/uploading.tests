@@ -152,3 +152,16 @@ test "an action's own delay and batch size are used after each failure" {
     expect Agency.stored == [("city", 1), ("city", 2)] and waiting(counts) == [0]
   })
 }
+
+test "an action whose retry fails doesn't hold back the retries of the others" {
+  names = each(["down", "city", "state"], ["city", "down", "state"], ["city", "state", "down"])
+  roller.run(() => {
+    var counts = Roller.new(site, midnight, names.map(name => upload(name)))
+    Agency.rejected = [0]
+    expect counts.roll(midnight + 15m).failures.size == 3
+
+    Agency.rejected = []
+    expect counts.roll(midnight + 16m).failures is [failure] and failure.upload == "down"
+    expect Agency.stored == [("city", 0), ("state", 0)]
+  })
+}
