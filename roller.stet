@@ -159,6 +159,21 @@ pub fn Roller.roll(edit self, now: Moment) -> Rollover uses tasks {
 // Lists the uploads that are waiting for a retry. They're only in memory, so save these before the
 // program ends.
 pub fn Roller.pending(self) -> List<Pending> {
+  claim result.size == @uploaders.sum(uploader => uploader.waiting.size)
+  claim every uploader in @uploaders {
+    every report in uploader.waiting.items() {
+      any pending in result {
+        pending.upload == uploader.upload.name and pending.report == report
+      }
+    }
+  }
+
+  claim every pending in result {
+    any uploader in @uploaders {
+      pending.upload == uploader.upload.name and uploader.waiting.items().has(pending.report)
+    }
+  }
+
   @uploaders.flat_map(uploader => {
     uploader.waiting.map(report => Pending { upload: uploader.upload.name, report })
   })

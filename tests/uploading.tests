@@ -1,5 +1,5 @@
 import error
-import roller { Detection, Report, Roller, Site, Upload }
+import roller { Detection, Pending, Report, Roller, Site, Upload }
 import tasks
 
 const midnight = Moment.epoch()
@@ -163,5 +163,20 @@ test "an action whose retry fails doesn't hold back the retries of the others" {
     Agency.rejected = []
     expect counts.roll(midnight + 16m).failures is [failure] and failure.upload == "down"
     expect Agency.stored == [("city", 0), ("state", 0)]
+  })
+}
+
+test "pending lists the reports of every action, just as they closed" {
+  roller.run(() => {
+    var counts = Roller.new(site, midnight, [upload("city"), upload("down"), upload("state")])
+    counts.detect(Detection { detector: "north", lane: 3, class: "bus", at: midnight + 20m })
+    Agency.rejected = [1]
+    [first, second] = counts.roll(midnight + 30m).closed else panic("two intervals are due")
+    expect counts.pending() == [
+      Pending { upload: "city", report: second },
+      Pending { upload: "down", report: first },
+      Pending { upload: "down", report: second },
+      Pending { upload: "state", report: second },
+    ]
   })
 }
