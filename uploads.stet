@@ -156,6 +156,11 @@ fn Uploader.retry_first(edit self) -> UploadFailure? {
 
 // Returns none if the action succeeded.
 fn attempt(upload: Upload, report: Report) -> UploadFailure? {
+  claim send_in_time.calls.size == 1
+  claim before send_in_time(_, sent) { sent == report }
+  claim (result is none) == (send_in_time returned _)
+  claim if result is some(failure) { upload.failed_at(report, failure) }
+
   send_in_time(upload, report) catch e {
     return UploadFailure { upload: upload.name, interval: report.number, error: e }
   }

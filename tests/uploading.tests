@@ -1,5 +1,6 @@
 import error
 import roller { Detection, Pending, Report, Roller, Site, Upload }
+import sim
 import tasks
 
 const midnight = Moment.epoch()
@@ -126,6 +127,50 @@ test "an action that hangs is cut off, and counts as failed even if it then retu
   })
 
   expect Clock.monotonic() - started == 5s
+}
+
+test "by default, an action has thirty seconds" {
+  started = Clock.monotonic()
+  roller.run(() => {
+    slow = Upload { name: "slow", send: _ => { _ = tasks.sleep(30s - 1ms) } }
+    hung = Upload { name: "hung", send: _ => { _ = tasks.sleep(24h) } }
+    var counts = Roller.new(site, midnight, [slow, hung])
+    expect counts.roll(midnight + 15m).failures is [failure] and failure.upload == "hung"
+  })
+
+  expect Clock.monotonic() - started == 60s - 1ms
+}
+
+test "a retry has the same time limit as a first attempt" {
+  roller.run(() => {
+    hung = Upload { name: "hung", send: _ => { _ = tasks.sleep(24h) }, timeout: 5m }
+    var counts = Roller.new(site, midnight, [hung])
+    for time in [15m, 25m] {
+      started = Clock.monotonic()
+      expect counts.roll(midnight + time).failures.size == 1 and waiting(counts) == [0]
+      expect Clock.monotonic() - started == 5m
+    }
+  })
+}
+
+test "whatever an action fails with is passed on, and the report is kept" {
+  status: u16 = each(400, 401, 404, 409, 429, 500, 503)
+  roller.run(() => {
+    refused = Upload { name: "refused", send: _ => fail error.new(status, "no") }
+    var counts = Roller.new(site, midnight, [refused])
+    for time in [15m, 16m] {
+      expect counts.roll(midnight + time).failures is [failure] and failure.error.status == status
+      expect waiting(counts) == [0]
+    }
+  })
+}
+
+test "an Upload panics where it's made if a setting isn't positive" {
+  sim.allow_panics(1)
+  (timeout, retry_delay, retries_per_roll) = each((0s, 1m, 1), (1s, 0s, 1), (1s, 1m, 0))
+  expect tasks.isolated(() => roller.run(() => {
+    _ = Upload { name: "idle", send: _ => {}, timeout, retry_delay, retries_per_roll }
+  })) fails tasks.StopReport { reason: :panic, .. }
 }
 
 test "a roll that's canceled keeps what it couldn't send" {
