@@ -123,6 +123,10 @@ pub fn Roller.roll(edit self, now: Moment) -> Rollover uses tasks {
   claim before Uploader.send_new(_, _, time) { time == now }
 
   // What's uploaded is what was closed.
+  claim every at, uploader in @uploaders {
+    identical(uploader.given, (old @uploaders)[at].given + result.closed)
+  }
+
   claim before Uploader.send_new(_, report) { (old @counter).is_true_report(report) }
 
   var closed = List<Report>(), failures = List<UploadFailure>()
@@ -132,6 +136,10 @@ pub fn Roller.roll(edit self, now: Moment) -> Rollover uses tasks {
     invariant every each in closed { (old @counter).is_true_report(each) }
     invariant @uploaders.size == old @uploaders.size
     invariant every at, uploader in @uploaders { uploader.keeps_retry_of((old @uploaders)[at]) }
+    invariant every at, uploader in @uploaders {
+      identical(uploader.given, (old @uploaders)[at].given + closed)
+    }
+
     decreases max(0, now.micros() - intervals.start_micros(@counter.site.origin, @counter.oldest))
 
     for edit uploader in @uploaders {

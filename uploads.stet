@@ -32,6 +32,9 @@ pub type Uploader {
   pub readonly waiting: Deque<Report> = Deque(),
   retry_at: Moment? = none,
   delivered: ProofOnly<List<Int>> = proof_only([]),
+
+  // The report of each interval in first..next, as it was for its first attempt.
+  pub readonly given: ProofOnly<List<Report>> = proof_only([]),
 }
   // Each of those intervals is either delivered or waiting, just once.
   claim @first <= @next
@@ -40,6 +43,10 @@ pub type Uploader {
         + @waiting.items().count(report => report.number == number)
       == if @first <= number < @next { 1 } else { 0 }
   }
+
+  // A report never changes while it waits.
+  claim @given.size == @next - @first
+  claim every report in @waiting.items() { identical(@given.get(report.number - @first), report) }
 
 pub fn Uploader.new(take upload: Upload, first: Int) -> Uploader {
   claim result.first == first and result.next == first and identical(result.upload, old upload)
@@ -54,8 +61,10 @@ pub fn Uploader.send_new(edit self, report: Report, now: Moment) -> UploadFailur
   claim attempt.calls.size == 1
   claim before attempt(_, sent) { sent == report and (old self).deliveries(sent.number) == 0 }
   claim @is_same_action(old self) and @next == old @next + 1
+  claim identical(@given, old @given + [report])
   claim (result is none) == (attempt returned none)
   claim @waiting.items() == old @waiting.items() + if result is none { [] } else { [report] }
+  claim @keeps_retry_of(old self)
   claim if result is some(failure) { @upload.failed_at(report, failure) }
   claim @retry_at
     == if result is not none and old @waiting.size == 0 {
@@ -66,6 +75,7 @@ pub fn Uploader.send_new(edit self, report: Report, now: Moment) -> UploadFailur
 
   failure = attempt(@upload, report)
   @next += 1
+  @given = proof_only(@given + [report])
   if failure is none {
     @delivered = proof_only(@delivered + [report.number])
   } else {
@@ -209,6 +219,6 @@ pub spec fn Uploader.has_retried(
 pub spec fn Uploader.keeps_retry_of(self, before: Uploader) -> Bool {
   before.waiting.size == 0
     or (@waiting.size > 0
-      and @waiting.items()[0] == before.waiting.items()[0]
+      and identical(@waiting.items()[0], before.waiting.items()[0])
       and @retry_at == before.retry_at)
 }
