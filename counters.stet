@@ -194,6 +194,7 @@ fn check_all(
     watch.checked_until == end and watch.heard == (old watches)[name].heard
   }
 
+  claim has_no_repeats(result)
   claim every name: Text {
     result.has(name)
       == (watches.get(name) is some(watch) and was_overdue(watch.heard, threshold, start, end))
@@ -216,9 +217,7 @@ fn check_all(
 
 // Whether counting can start at this site and time.
 pub spec fn Site.is_usable_at(self, now: Moment) -> Bool {
-  has_names = @detectors.size > 0
-    and every i in 0..@detectors.size { not @detectors[..i].has(@detectors[i]) }
-
+  has_names = @detectors.size > 0 and has_no_repeats(@detectors)
   earliest = -(1 << 59)
   has_start = start_micros(@origin, interval_of(@origin, now)) >= earliest
   has_names and @gap_threshold > 0s and @grace >= 0s and has_start
@@ -255,7 +254,7 @@ pub spec fn Counter.is_true_report(self, report: Report) -> Bool {
   }
 
   has_cause = if report.outcome is :dropout(dropout) {
-    dropout.silent_detectors.size > 0
+    dropout.silent_detectors.size > 0 and has_no_repeats(dropout.silent_detectors)
   } else {
     true
   }
@@ -283,6 +282,10 @@ spec fn Report.tally(self) -> Tally {
 
 spec fn Report.blames(self, detector: Str) -> Bool {
   @outcome is :dropout(dropout) and dropout.silent_detectors.has(detector)
+}
+
+spec fn has_no_repeats(names: [Text]) -> Bool {
+  every i in 0..names.size { not names[..i].has(names[i]) }
 }
 
 spec fn total_in(detections: [Detection], origin: Moment, number: Int) -> Int {

@@ -8,6 +8,7 @@ pub data Bin { lane: Int, class: Text }
 // A bin with no vehicles has no entry in `counts`.
 pub type Tally { pub readonly counts: Map<Bin, Int> = Map(), pub readonly total: Int = 0 }
   claim @total == maps.sum(@counts, count => count)
+  claim every _, count in @counts { count > 0 }
 
 pub Tally is Json
 

@@ -28,3 +28,9 @@ test "a report reads back, unless its counts don't add up" {
   expect json.decode<List<Report>>(text) == reports
   expect json.try_decode<List<Report>>(text.replace(`"total":1`, `"total":2`)) is none
 }
+
+test "a report isn't read back with a count that isn't positive, even if its counts add up" {
+  count = each(0, -1)
+  text = json.encode(two_reports()).replace(`1]],"total":1`, "{count}]],\"total\":{count}")
+  expect json.try_decode<List<Report>>(text) is none
+}
