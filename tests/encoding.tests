@@ -34,3 +34,23 @@ test "a report isn't read back with a count that isn't positive, even if its cou
   text = json.encode(two_reports()).replace(`1]],"total":1`, "{count}]],\"total\":{count}")
   expect json.try_decode<List<Report>>(text) is none
 }
+
+fn reads_back(origin: Moment, now: Moment, lane: Int, class: Str) -> Bool {
+  site = Site { origin, detectors: [class], gap_threshold: 10m }
+  reports = roller.run(() => {
+    var counts = Roller.new(site, now, []) catch :start_too_early { return [] }
+    counts.detect(Detection { detector: class, lane, class, at: now })
+    counts.roll(now + 15m).closed
+  })
+
+  json.decode<List<Report>>(json.encode(reports)) == reports
+}
+
+test "any report reads back" (origin: Moment, now: Moment, lane: Int, class: Text) {
+  expect reads_back(origin, now, lane, class)
+}
+
+test "a report reads back with an odd origin, a distant date or a huge lane" {
+  now = Moment.epoch() + 24h * 365 * each(-15_000, 57, 15_000)
+  expect reads_back(Moment.epoch() + 1us, now, each(Int.min_value(), Int.max_value()), "\"é\n")
+}
