@@ -155,13 +155,7 @@ pub fn Counter.close_next(edit self, now: Moment) -> Report? {
   }
 
   // A dead loop never looks like an empty road.
-  claim if result is some(report) and report.outcome is :complete(_) {
-    every name: Text, first: Moment, last: Moment {
-      if @site.detectors.has(name) and report.start <= first and last <= report.end {
-        last - first <= @site.gap_threshold or any beat in @heard(name) { first < beat < last }
-      }
-    }
-  }
+  claim if result is some(report) { @hides_no_gap(report) }
 
   if now - @start - interval_length < @site.grace { return none }
   end = @start + interval_length
@@ -260,6 +254,16 @@ pub spec fn Counter.is_true_report(self, report: Report) -> Bool {
   }
 
   has_times and has_total and has_counts and has_silences and has_cause
+}
+
+// Whether a report is a dropout, or else has a heartbeat from every detector in each stretch of it
+// that's longer than the threshold.
+pub spec fn Counter.hides_no_gap(self, report: Report) -> Bool {
+  report.outcome is :dropout(_) or every name: Text, first: Moment, last: Moment {
+    if @site.detectors.has(name) and report.start <= first and last <= report.end {
+      last - first <= @site.gap_threshold or any beat in @heard(name) { first < beat < last }
+    }
+  }
 }
 
 pub spec fn Counter.has_same_messages(self, other: Counter) -> Bool {

@@ -111,6 +111,9 @@ pub fn Roller.roll(edit self, now: Moment) -> Rollover uses tasks {
   claim every report in result.closed { (old @counter).is_true_report(report) }
   claim @counter.has_same_messages(old @counter) and @uploaders.size == old @uploaders.size
 
+  // A dead loop never looks like an empty road.
+  claim every report in result.closed { (old @counter).hides_no_gap(report) }
+
   // No action starts over, which would forget the uploads that it owes.
   claim every at, uploader in @uploaders { uploader.is_same_action((old @uploaders)[at]) }
 
@@ -134,6 +137,7 @@ pub fn Roller.roll(edit self, now: Moment) -> Rollover uses tasks {
     invariant @counter.has_same_messages(old @counter)
     invariant @counter.oldest == old @counter.oldest + closed.size
     invariant every each in closed { (old @counter).is_true_report(each) }
+    invariant every each in closed { (old @counter).hides_no_gap(each) }
     invariant @uploaders.size == old @uploaders.size
     invariant every at, uploader in @uploaders { uploader.keeps_retry_of((old @uploaders)[at]) }
     invariant every at, uploader in @uploaders {
