@@ -40,3 +40,7 @@
 - A site is refused if it has no detectors, two with one name, a threshold that isn't positive or a
   negative grace period, or if its first interval would start before the earliest Moment.
 - Retries never give up. A report that fails again goes behind the others that are waiting.
+- A failed first attempt starts a pause only if none of that action's reports was waiting. Otherwise
+  the planned retry stands, so the new report may be retried sooner, even in the same roll.
+- A panic in an upload action isn't a failed upload. It isn't caught, so what was waiting is lost.
+- Two actions may have the same name. Both run, but their failures and pending reports look alike.

@@ -77,25 +77,43 @@ where `partial` has the vehicles that were detected anyway.
 - Everything is in memory. Save `pending()` before your program ends, if you need those reports.
 
 ## What's proved
+These are proved of the calls above, for every call that returns or fails.
 - Every timestamp belongs to exactly one interval, found by floor division from the origin.
-- A detection is accepted exactly when its detector is listed and its interval is open. A refused one
-  changes nothing.
+- `Roller.new` refuses just the sites that NOTES.md lists. Otherwise it keeps the site and the actions
+  as they were given, and starts with the interval that `now` belongs to.
+- A detection is accepted exactly when its detector is listed and its interval is open, and a heartbeat
+  exactly when its detector is listed. Each is recorded as it was given. A refused one gets the right
+  reason, and changes nothing.
 - A closed interval's count for each lane and class is the number of those detections that were
-  accepted for it. The counts add up to its total, which is the number of all of them.
+  accepted for it, and no entry is zero. The counts add up to its total, which is the number of all of
+  them.
 - An interval that contains a heartbeat gap over the threshold is a dropout. A dropout names exactly
-  the detectors whose silence was over the threshold at some time in the interval, and there's at
-  least one.
+  the detectors whose silence was over the threshold at some time in the interval, once each, and
+  there's at least one.
 - `roll` closes exactly the intervals that are due, once each and in order.
 - Each action gets a first attempt at each closed interval, in order, whatever has failed before. The
-  interval then waits for a retry until an attempt succeeds, and isn't attempted again after that.
+  report then waits, unchanged, until an attempt succeeds, and isn't attempted again after that.
+- If an action's retry is due, `roll` attempts its longest-waiting report, whatever happens to the other
+  actions. That report is then delivered, or `roll` returns a failure for it.
+- A round of retries takes an action's reports in turn, up to `retries_per_roll` or the first failure.
+  The failed one goes to the back, and retries pause for `retry_delay`. A new interval never puts off a
+  retry that's already planned.
+- `pending()` lists every waiting report of every action, under that action's name, and nothing else.
+
+The proofs stop at the call of your action. They assume that it doesn't itself roll another Roller, and
+they say nothing about what the receiver stores, or how long anything takes.
 
 ## What's only tested
-- That an attempt calls the action, and counts a failure, a timeout or a cancel as failed.
-- When retries happen, `pending()`, the failures that `roll` returns, and the JSON.
-- Which sites are refused, and that Roller's `new`, `detect` and `heartbeat` pass their arguments to
-  the proved code.
+- That an attempt gives the report to the action, stops it at its `timeout`, and counts a failure, a
+  timeout or a cancel as failed.
+- That `roll` makes just one round of retries for each action, after the new intervals, and returns every
+  failed attempt with its error.
+- The order of `pending()`, the defaults, `interval_length` and the JSON.
+- That a program which copies a Roller doesn't compile.
 
-The tests include a comparison with a plain model, uploads under simulated network faults, and a year
-of ten million detections.
+The tests include comparisons of the counts and of three actions' uploads with plain models, uploads
+under simulated network faults, and a year of ten million detections.
 
-At run time, an Upload whose timeout, delay or number of retries isn't positive panics where it's made.
+## What's checked at run time
+- An Upload whose timeout, delay or number of retries isn't positive panics where it's made.
+- A report that's read from JSON is refused unless its counts are positive and add up to its total.
