@@ -46,6 +46,14 @@ test "a heartbeat's time is kept to the microsecond" {
   })
 }
 
+test "a silence that began before the first interval is measured from its last heartbeat" {
+  roller.run(() => {
+    var counts = Roller.new(site, noon, [])
+    for at in [noon - 9m, noon + 9m] { counts.heartbeat("north", at) }
+    expect counts.roll(noon + 15m).closed is [report] and report.outcome is :dropout(_)
+  })
+}
+
 test "counting starts with the interval that the time belongs to" {
   (now, start) = each((noon - 1us, noon - 15m), (noon, noon), (noon + 15m - 1us, noon))
   roller.run(() => {
