@@ -70,6 +70,9 @@ pub type Counter {
   pub readonly oldest: Int,
   start: Moment,
 
+  // The start of the first interval.
+  pub readonly began: ProofOnly<Moment>,
+
   // By interval number, for the open intervals that have had a detection.
   tallies: Map<Int, Tally> = Map(),
   watches: Map<Text, Watch>,
@@ -78,7 +81,7 @@ pub type Counter {
   claim @site.grace >= 0s and @site.gap_threshold > 0s
   claim @start.micros() == start_micros(@site.origin, @oldest)
   claim every name: Text { @watches.has(name) == @site.detectors.has(name) }
-  claim every _, watch in @watches { watch.checked_until == @start }
+  claim every _, watch in @watches { watch.began == @began and watch.checked_until == @start }
   claim every number: Int {
     if number >= @oldest {
       (@tallies.get(number)?.total else 0) == total_in(@accepted, @site.origin, number)
@@ -110,7 +113,7 @@ pub fn Counter.new(take site: Site, now: Moment) -> Counter fails SetupError {
     watches[name] = Watch.new(start)
   }
 
-  Counter { site, oldest, start, watches }
+  Counter { site, oldest, start, began: proof_only(start), watches }
 }
 
 pub fn Counter.detect(edit self, detection: Detection) fails Refusal {
@@ -120,6 +123,7 @@ pub fn Counter.detect(edit self, detection: Detection) fails Refusal {
   claim (fails :unknown_detector) == not @site.detectors.has(detection.detector)
   claim if succeeds { @accepted == old @accepted + [detection] } else { identical(self, old self) }
   claim @oldest == old @oldest and @site == old @site and identical(@watches, old @watches)
+  claim @began == old @began
 
   // Nothing would notice if an unlisted detector died.
   if not @watches.has(detection.detector) { fail :unknown_detector }
@@ -140,6 +144,7 @@ pub fn Counter.heartbeat(edit self, detector: Str, at: Moment) fails Refusal {
   }
 
   claim @oldest == old @oldest and @site == old @site and @accepted == old @accepted
+  claim @began == old @began
 
   edit watch = @watches.get(detector) else fail :unknown_detector
   watch.hear(at)
@@ -185,13 +190,16 @@ fn check_all(
 
   claim every name: Text { watches.has(name) == (old watches).has(name) }
   claim every name, watch in watches {
-    watch.checked_until == end and watch.heard == (old watches)[name].heard
+    watch.checked_until == end
+      and watch.heard == (old watches)[name].heard
+      and watch.began == (old watches)[name].began
   }
 
   claim has_no_repeats(result)
   claim every name: Text {
     result.has(name)
-      == (watches.get(name) is some(watch) and was_overdue(watch.heard, threshold, start, end))
+      == (watches.get(name) is some(watch)
+        and was_overdue(watch.heard, watch.began, threshold, start, end))
   }
 
   var silent = List<Text>()
@@ -200,7 +208,7 @@ fn check_all(
       silent.has(other)
         == (not _rest.has(other)
           and (old watches).get(other) is some(before)
-          and was_overdue(before.heard, threshold, start, end))
+          and was_overdue(before.heard, before.began, threshold, start, end))
     }
 
     if watch.check_until(end, threshold) { silent.push(name) }
@@ -222,7 +230,8 @@ pub spec fn Counter.is_new(self, site: Site, now: Moment) -> Bool {
   @site == site
     and is_within(site.origin, @oldest, now)
     and @accepted == []
-    and every name in site.detectors { @heard(name) == [@start] }
+    and @began == @start
+    and every name in site.detectors { @heard(name) == [] }
 }
 
 // Whether an interval and its grace period are both over.
@@ -244,7 +253,7 @@ pub spec fn Counter.is_true_report(self, report: Report) -> Bool {
   has_silences = every name: Text {
     report.blames(name)
       == (@site.detectors.has(name)
-        and was_overdue(@heard(name), @site.gap_threshold, report.start, report.end))
+        and was_overdue(@heard(name), @began, @site.gap_threshold, report.start, report.end))
   }
 
   has_cause = if report.outcome is :dropout(dropout) {
@@ -256,11 +265,12 @@ pub spec fn Counter.is_true_report(self, report: Report) -> Bool {
   has_times and has_total and has_counts and has_silences and has_cause
 }
 
-// Whether a report is a dropout, or else has a heartbeat from every detector in each stretch of it
-// that's longer than the threshold.
+// Whether a report is a dropout, or else has a heartbeat from every detector in each stretch that's
+// longer than the threshold. A stretch ends in the interval, and starts in it or at any heartbeat.
 pub spec fn Counter.hides_no_gap(self, report: Report) -> Bool {
   report.outcome is :dropout(_) or every name: Text, first: Moment, last: Moment {
-    if @site.detectors.has(name) and report.start <= first and last <= report.end {
+    has_start = report.start <= first or @heard(name).has(first)
+    if @site.detectors.has(name) and has_start and report.start < last <= report.end {
       last - first <= @site.gap_threshold or any beat in @heard(name) { first < beat < last }
     }
   }
@@ -268,11 +278,12 @@ pub spec fn Counter.hides_no_gap(self, report: Report) -> Bool {
 
 pub spec fn Counter.has_same_messages(self, other: Counter) -> Bool {
   @site == other.site
+    and @began == other.began
     and @accepted == other.accepted
     and every name: Text { @heard(name) == other.heard(name) }
 }
 
-// The start of the first interval, and then every heartbeat that this detector has sent.
+// Every heartbeat that this detector has sent.
 pub spec fn Counter.heard(self, detector: Str) -> [Moment] {
   if @watches.get(detector) is some(watch) { watch.heard } else { [] }
 }

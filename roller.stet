@@ -78,6 +78,7 @@ pub fn Roller.detect(edit self, detection: Detection) fails Refusal {
   claim if succeeds { @counter.accepted == before.accepted + [detection] }
   claim if fails { identical(@counter, before) }
   claim @counter.site == before.site and @counter.oldest == before.oldest
+  claim @counter.began == before.began
   claim every name: Text { @counter.heard(name) == before.heard(name) }
   claim identical(@uploaders, old @uploaders)
 
@@ -96,6 +97,7 @@ pub fn Roller.heartbeat(edit self, detector: Str, at: Moment) fails Refusal {
   }
 
   claim @counter.site == before.site and @counter.oldest == before.oldest
+  claim @counter.began == before.began
   claim @counter.accepted == before.accepted and identical(@uploaders, old @uploaders)
 
   @counter.heartbeat(detector, at)

@@ -1,29 +1,32 @@
 // Follows one detector's heartbeats, which may arrive in any order, and finds its silences.
 
 pub type Watch {
+  pub readonly began: Moment,
   pub readonly checked_until: Moment,
 
   // The latest heartbeat that a check has passed, and those that none has.
   last_heard: Moment,
   unchecked: Heap<Moment> = Heap(),
 
-  // When the watch began, and then every heartbeat.
-  pub readonly heard: ProofOnly<List<Moment>>,
+  // Every heartbeat so far.
+  pub readonly heard: ProofOnly<List<Moment>> = proof_only([]),
 }
   claim is_heap(@unchecked.items(), is_earlier)
-  claim @last_heard <= @checked_until and @heard.has(@last_heard)
+  claim @last_heard <= @checked_until and (@last_heard == @began or @heard.has(@last_heard))
   claim every beat in @heard { beat <= @last_heard or @unchecked.items().has(beat) }
   claim every beat in @unchecked.items() { @heard.has(beat) }
 
 // Until the first heartbeat, silence is measured from `start`.
 pub fn Watch.new(start: Moment) -> Watch {
-  claim result.checked_until == start and result.heard == [start]
+  claim result.began == start and result.checked_until == start and result.heard == []
 
-  Watch { checked_until: start, last_heard: start, heard: proof_only([start]) }
+  Watch { began: start, checked_until: start, last_heard: start }
 }
 
 pub fn Watch.hear(edit self, at: Moment) {
-  claim @heard == old @heard + [at] and @checked_until == old @checked_until
+  claim @heard == old @heard + [at]
+    and @began == old @began
+    and @checked_until == old @checked_until
 
   @unchecked.push(at, is_earlier)
   @heard = proof_only(@heard + [at])
@@ -33,13 +36,13 @@ pub fn Watch.hear(edit self, at: Moment) {
 pub fn Watch.check_until(edit self, end: Moment, threshold: Duration) -> Bool {
   proved require end > @checked_until and threshold > 0s
 
-  claim result == was_overdue(@heard, threshold, old @checked_until, end)
-  claim @heard == old @heard and @checked_until == end
+  claim result == was_overdue(@heard, @began, threshold, old @checked_until, end)
+  claim @heard == old @heard and @began == old @began and @checked_until == end
 
   var has_gap = false
   while @unchecked.peek() is some(next) and next <= end {
-    invariant @last_heard <= end and @heard.has(@last_heard)
-    invariant has_gap == was_overdue(@heard, threshold, @checked_until, @last_heard)
+    invariant @last_heard <= end and (@last_heard == @began or @heard.has(@last_heard))
+    invariant has_gap == was_overdue(@heard, @began, threshold, @checked_until, @last_heard)
     decreases @unchecked.size
 
     beat = @unchecked.pop(is_earlier) else panic("the heap has an item")
@@ -55,11 +58,22 @@ pub fn Watch.check_until(edit self, end: Moment, threshold: Duration) -> Bool {
 
 fn is_earlier(a: Moment, b: Moment) -> Bool { a < b }
 
-// Whether every heartbeat before this time is more than the threshold before it.
-pub spec fn is_overdue(heard: [Moment], threshold: Duration, at: Moment) -> Bool {
-  every beat in heard { beat >= at or at - beat > threshold }
+// Whether every heartbeat before this time is more than the threshold before it. Only if there's
+// none is the silence measured from when the watch began.
+pub spec fn is_overdue(heard: [Moment], began: Moment, threshold: Duration, at: Moment) -> Bool {
+  has_been_heard = any beat in heard { beat < at }
+  (has_been_heard or at - began > threshold)
+    and every beat in heard { beat >= at or at - beat > threshold }
 }
 
-pub spec fn was_overdue(heard: [Moment], threshold: Duration, start: Moment, end: Moment) -> Bool {
-  any at: Moment { start < at <= end and is_overdue(heard, threshold, at) }
+pub spec fn was_overdue(
+  heard: [Moment],
+  began: Moment,
+  threshold: Duration,
+  start: Moment,
+  end: Moment,
+) -> Bool {
+  any at: Moment {
+    start < at <= end and is_overdue(heard, began, threshold, at)
+  }
 }

@@ -4,6 +4,7 @@
 import roller { Bin, Detection, Outcome, Roller, Site }
 
 const origin = Moment.epoch() + 7m
+const first_start = -15
 
 type Minute = Int where -25 <= it <= 50
 type Threshold = Int where 1 <= it <= 20
@@ -19,16 +20,15 @@ type Step = detect(Vehicle) | beat(Detector, Minute) | steady(Minute, Minute) | 
 
 type Model {
   threshold: Int,
-  open_from: Int = -15,
+  open_from: Int = first_start,
   vehicles: List<Vehicle> = [],
-  beats: List<(Detector, Int)> = [(:north, -15), (:south, -15)],
+  beats: List<(Detector, Int)> = [],
 }
 
 fn Model.was_silent(self, detector: Detector) -> Bool {
   for minute in @open_from + 1..=@open_from + 15 {
-    if not @beats.any(((who, at)) => who == detector and minute - @threshold <= at < minute) {
-      return true
-    }
+    earlier = @beats.filter(((who, at)) => who == detector and at < minute).map(((_, at)) => at)
+    if minute - (earlier.max() else first_start) > @threshold { return true }
   }
 
   false
