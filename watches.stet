@@ -1,26 +1,29 @@
 // Follows one detector's heartbeats, which may arrive in any order, and finds its silences.
 
 pub type Watch {
+  // Silence is measured from this until the first heartbeat, which may be from before it.
   pub readonly began: Moment,
   pub readonly checked_until: Moment,
 
   // The latest heartbeat that a check has passed, and those that none has.
-  last_heard: Moment,
+  last_heard: Moment? = none,
   unchecked: Heap<Moment> = Heap(),
 
   // Every heartbeat so far.
   pub readonly heard: ProofOnly<List<Moment>> = proof_only([]),
 }
   claim is_heap(@unchecked.items(), is_earlier)
-  claim @last_heard <= @checked_until and (@last_heard == @began or @heard.has(@last_heard))
-  claim every beat in @heard { beat <= @last_heard or @unchecked.items().has(beat) }
+  claim @began <= @checked_until
+  claim if @last_heard is some(last) { last <= @checked_until and @heard.has(last) }
+  claim every beat in @heard {
+    (@last_heard is some(last) and beat <= last) or @unchecked.items().has(beat)
+  }
   claim every beat in @unchecked.items() { @heard.has(beat) }
 
-// Until the first heartbeat, silence is measured from `start`.
 pub fn Watch.new(start: Moment) -> Watch {
   claim result.began == start and result.checked_until == start and result.heard == []
 
-  Watch { began: start, checked_until: start, last_heard: start }
+  Watch { began: start, checked_until: start }
 }
 
 pub fn Watch.hear(edit self, at: Moment) {
@@ -41,19 +44,20 @@ pub fn Watch.check_until(edit self, end: Moment, threshold: Duration) -> Bool {
 
   var has_gap = false
   while @unchecked.peek() is some(next) and next <= end {
-    invariant @last_heard <= end and (@last_heard == @began or @heard.has(@last_heard))
-    invariant has_gap == was_overdue(@heard, @began, threshold, @checked_until, @last_heard)
+    invariant if @last_heard is some(last) { last <= end and @heard.has(last) }
+    invariant has_gap
+      == was_overdue(@heard, @began, threshold, @checked_until, @last_heard else @began)
     decreases @unchecked.size
 
     beat = @unchecked.pop(is_earlier) else panic("the heap has an item")
 
     // A gap that ended by the last check belongs to an earlier interval.
-    if beat > @checked_until and beat - @last_heard > threshold { has_gap = true }
-    @last_heard = max(@last_heard, beat)
+    if beat > @checked_until and beat - (@last_heard else @began) > threshold { has_gap = true }
+    @last_heard = max(@last_heard else beat, beat)
   }
 
   @checked_until = end
-  has_gap or end - @last_heard > threshold
+  has_gap or end - (@last_heard else @began) > threshold
 }
 
 fn is_earlier(a: Moment, b: Moment) -> Bool { a < b }

@@ -26,7 +26,13 @@ test "a gap across a boundary counts wherever it has passed the threshold" {
 }
 
 test "heartbeats may be repeated or out of order" {
-  expect overdue_periods([5m, 2m, 2m, 4m, -1h, 1m, 3m]) == (false, false)
+  expect overdue_periods([5m, 2m, 2m, 4m, 0m, -1h, 1m, 3m]) == (false, false)
+  expect overdue_periods([5m, 2m, 2m, 4m, -1h, 1m, 3m]) == (true, false)
+}
+
+test "silence is measured from a heartbeat that came before the watch began" {
+  expect overdue_periods([-20s, 40s, 1m, 2m, 3m, 4m, 5m]) == (false, false)
+  expect overdue_periods([-21s, 40s, 1m, 2m, 3m, 4m, 5m]) == (true, false)
 }
 
 test "a heartbeat from the far future doesn't hide a silence" {
