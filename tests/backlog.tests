@@ -48,3 +48,32 @@ test "a round of slow retries gives way to an interval that has come due" {
     expect Clock.monotonic() - started == 75s and counts.pending().size == 9
   })
 }
+
+type Latency = Int where 1 <= it <= 29
+type Latencies = List<Latency> where 1 <= it.size <= 3
+type Backlog = Int where 0 <= it <= 24
+type Lead = Int where 1 <= it <= 600
+
+// The agency comes back `lead` seconds before a rollover, and the program rolls every second.
+test "whatever the backlog, a new interval waits for at most one retry of each action" (
+  latencies: Latencies,
+  backlog: Backlog,
+  lead: Lead,
+) {
+  due = Clock.now() + 1m + 1s * lead
+  origin = due - 15m * (backlog + 1)
+  roller.run(() => {
+    uploads = List.filled_by(latencies.size, at => slow_upload("{at}", 1s * latencies[at]))
+    var counts = Roller.new(Site { ..site, origin }, origin, uploads)
+    expect counts.roll(Clock.now()).closed.size == backlog
+    _ = tasks.sleep(1m)
+
+    Agency.is_up = true
+    while counts.roll(Clock.now()).closed.is_empty() { _ = tasks.sleep(1s) }
+  })
+
+  first = Agency.arrivals.first_where(arrival => arrival.interval == backlog)
+    else panic("the new interval was uploaded")
+
+  expect first.at - due <= 1s + 1s * latencies.sum()
+}
