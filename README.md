@@ -4,8 +4,8 @@ each interval closes, it runs your upload actions, and retries those that fail. 
 heartbeats had a gap, the interval is reported as a dropout, so a dead loop isn't taken for an empty
 road.
 
-Add it with `stet add DIR traffic/roller`, where DIR is this folder. Then write `may use tasks` below
-its entry in your package.stet, which it needs to run uploads.
+Add it with `stet add DIR traffic/roller`, where DIR is this folder. Then write `may use Clock, tasks` below
+its entry in your package.stet, which it needs to run and time uploads.
 
 demo/main.stet replays an hour with a dropout and a retry. This program posts one interval to the
 address in AGENCY_URL, with the token in AGENCY_TOKEN, once your own limits allow those:

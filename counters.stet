@@ -150,6 +150,13 @@ pub fn Counter.heartbeat(edit self, detector: Str, at: Moment) fails Refusal {
   watch.hear(at)
 }
 
+// How long it is until the oldest open interval can be closed.
+pub fn Counter.time_until_due(self, now: Moment) -> Duration {
+  claim (result <= 0s) == @is_due(@oldest, now)
+
+  @site.grace - (now - @start - interval_length)
+}
+
 // Closes the oldest open interval, unless it or its grace period is still running.
 pub fn Counter.close_next(edit self, now: Moment) -> Report? {
   claim (result is not none) == (old self).is_due(old @oldest, now)
@@ -162,7 +169,7 @@ pub fn Counter.close_next(edit self, now: Moment) -> Report? {
   // A dead loop never looks like an empty road.
   claim if result is some(report) { @hides_no_gap(report) }
 
-  if now - @start - interval_length < @site.grace { return none }
+  if @time_until_due(now) > 0s { return none }
   end = @start + interval_length
   tally = @tallies.swap_remove(@oldest) else Tally.new()
   silent_detectors = check_all(edit @watches, @start, end, @site.gap_threshold)

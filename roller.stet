@@ -105,7 +105,7 @@ pub fn Roller.heartbeat(edit self, detector: Str, at: Moment) fails Refusal {
 
 // Closes every interval that's due by `now`, and runs each upload action for it. Then it retries
 // the uploads that are due. Call it every second or so.
-pub fn Roller.roll(edit self, now: Moment) -> Rollover uses tasks {
+pub fn Roller.roll(edit self, now: Moment) -> Rollover uses Clock.monotonic, tasks {
   claim @counter.oldest == old @counter.oldest + result.closed.size
   claim every at, report in result.closed { report.number == old @counter.oldest + at }
   claim every report in result.closed { @counter.is_due(report.number, now) }
@@ -134,6 +134,7 @@ pub fn Roller.roll(edit self, now: Moment) -> Rollover uses tasks {
 
   claim before Uploader.send_new(_, report) { (old @counter).is_true_report(report) }
 
+  started = Clock.monotonic()
   var closed = List<Report>(), failures = List<UploadFailure>()
   while @counter.close_next(now) is some(report) {
     invariant @counter.has_same_messages(old @counter)
@@ -155,7 +156,8 @@ pub fn Roller.roll(edit self, now: Moment) -> Rollover uses tasks {
     closed.push(report)
   }
 
-  // Retries come last, so that a new interval doesn't wait for them.
+  // Retries come last, and give way to the next interval, so that a new one doesn't wait for them.
+  next_due = started + @counter.time_until_due(now)
   spec uploaded = @uploaders
   for at, edit uploader in @uploaders {
     invariant every done in 0..at {
@@ -164,7 +166,7 @@ pub fn Roller.roll(edit self, now: Moment) -> Rollover uses tasks {
 
     invariant every rest in at..uploaded.size { identical(@uploaders[rest], uploaded[rest]) }
 
-    if uploader.retry(now) is some(failure) { failures.push(failure) }
+    if uploader.retry(now, next_due) is some(failure) { failures.push(failure) }
   }
 
   Rollover { closed, failures }

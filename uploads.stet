@@ -15,7 +15,7 @@ pub data Upload {
   // How long retries pause after a failure. First attempts never pause.
   retry_delay: Duration = 1m,
 
-  // Keeps a long backlog from delaying the next rollover.
+  // Keeps a long backlog from tying up one call of `roll`.
   retries_per_roll: Int = 10,
 } where timeout > 0s, retry_delay > 0s, retries_per_roll > 0
 
@@ -88,8 +88,8 @@ pub fn Uploader.send_new(edit self, report: Report, now: Moment) -> UploadFailur
 }
 
 // Retries the waiting reports, if that's due. It stops at a failure, since the receiver is probably
-// still down.
-pub fn Uploader.retry(edit self, now: Moment) -> UploadFailure? {
+// still down. Once `stop_at` has come, it stops after a success too.
+pub fn Uploader.retry(edit self, now: Moment, stop_at: MonotonicTime) -> UploadFailure? {
   spec queue = old @waiting.items()
   spec is_due = (old self).is_retry_due(now)
   spec batch = if is_due { min(queue.size, old @upload.retries_per_roll) } else { 0 }
@@ -97,11 +97,17 @@ pub fn Uploader.retry(edit self, now: Moment) -> UploadFailure? {
   claim (attempt called) == is_due
   claim @is_same_action(old self) and @next == old @next
 
-  // It goes through the oldest reports, to the end of a batch or the first failure.
+  // It goes through the oldest reports, to the end of a batch, the first failure or `stop_at`.
   claim before attempt(_, sent) { queue.get(attempt.calls.size) == sent }
+  claim before attempt(_, _) {
+    attempt.calls.size == 0 or (last Clock.monotonic returned time and time < stop_at)
+  }
+
   claim if result is none {
-    attempt.calls.size == batch
-      and @waiting.items() == queue[batch..]
+    tried = attempt.calls.size
+    tried <= batch
+      and (tried == batch or (last Clock.monotonic returned time and time >= stop_at))
+      and @waiting.items() == queue[tried..]
       and @retry_at == old @retry_at
   }
 
@@ -130,6 +136,8 @@ pub fn Uploader.retry(edit self, now: Moment) -> UploadFailure? {
     invariant attempt.calls.size == done
     invariant attempt.calls.count(call => call.result is some(none)) == done
 
+    // The first is made however late it is, or slow actions could starve this one's retries.
+    if done > 0 and Clock.monotonic() >= stop_at { break }
     if @retry_first() is some(failure) {
       @retry_at = now + @upload.retry_delay
       return failure

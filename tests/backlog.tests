@@ -77,3 +77,25 @@ test "whatever the backlog, a new interval waits for at most one retry of each a
 
   expect first.at - due <= 1s + 1s * latencies.sum()
 }
+
+test "retries go on through the grace period, and allow for the time that new intervals took" {
+  roller.run(() => {
+    var counts = Roller.new(Site { ..site, grace: 1m }, midnight, [slow_upload("city", 20s)])
+    _ = counts.roll(midnight + 3h + 1m)
+    Agency.is_up = true
+
+    // Interval 13 is due in two minutes.
+    _ = counts.roll(midnight + 3h + 29m)
+    expect Agency.arrivals.map(arrival => arrival.interval) == [12, 0, 1, 2, 3, 4]
+  })
+}
+
+test "each action still gets one retry when the next interval has come due" {
+  roller.run(() => {
+    var counts = Roller.new(site, midnight, [slow_upload("city", 25s), slow_upload("state", 25s)])
+    _ = counts.roll(midnight + 3h)
+    Agency.is_up = true
+    _ = counts.roll(midnight + 3h + 15m - 1s)
+    expect Agency.arrivals.map(arrival => arrival.upload) == ["city", "state"]
+  })
+}
