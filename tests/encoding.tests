@@ -35,6 +35,11 @@ test "a report isn't read back with a count that isn't positive, even if its cou
   expect json.try_decode<List<Report>>(text) is none
 }
 
+test "a report that has lost its counts isn't read back as an empty road" {
+  text = json.encode(two_reports()).replace(`"counts":[[{"lane":2,"class":"bus"},1]],"total":1`, "")
+  expect json.try_decode<List<Report>>(text) is none
+}
+
 fn reads_back(origin: Moment, now: Moment, lane: Int, class: Str) -> Bool {
   site = Site { origin, detectors: [class], gap_threshold: 10m }
   reports = roller.run(() => {
