@@ -40,6 +40,16 @@ test "a report that has lost its counts isn't read back as an empty road" {
   expect json.try_decode<List<Report>>(text) is none
 }
 
+// Renaming a field takes it away, since one that isn't known is skipped.
+test "a report isn't read back with any one of its fields missing" {
+  text = json.encode(two_reports())
+  name_end = each(0..text.size - 1)
+  if text[name_end..].starts_with(`":`) {
+    renamed = "{text[..name_end]}_{text[name_end..]}"
+    expect json.try_decode<List<Report>>(renamed) is none
+  }
+}
+
 fn reads_back(origin: Moment, now: Moment, lane: Int, class: Str) -> Bool {
   site = Site { origin, detectors: [class], gap_threshold: 10m }
   reports = roller.run(() => {
