@@ -116,4 +116,5 @@ under simulated network faults, and a year of ten million detections.
 
 ## What's checked at run time
 - An Upload whose timeout, delay or number of retries isn't positive panics where it's made.
-- A report that's read from JSON is refused unless its counts are positive and add up to its total.
+- A report that's read from JSON is refused unless it has every field, and its counts are positive and
+  add up to its total.

@@ -5,14 +5,15 @@ import maps
 
 pub data Bin { lane: Int, class: Text }
 
-// A bin with no vehicles has no entry in `counts`.
-pub type Tally { pub readonly counts: Map<Bin, Int> = Map(), pub readonly total: Int = 0 }
+// A bin with no vehicles has no entry in `counts`. The fields have no defaults, since JSON that
+// left them out would then be read as an empty road.
+pub type Tally { pub readonly counts: Map<Bin, Int>, pub readonly total: Int }
   claim @total == maps.sum(@counts, count => count)
   claim every _, count in @counts { count > 0 }
 
 pub Tally is Json
 
-internal fn Tally.new() -> Tally { Tally {} }
+internal fn Tally.new() -> Tally { Tally { counts: Map(), total: 0 } }
 
 pub fn Tally.count(self, bin: Bin) -> Int { @counts.get(bin) else 0 }
 
