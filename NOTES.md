@@ -9,31 +9,47 @@
 - **Which interval has a gap that crosses a rollover?** Silence is measured from the last heartbeat,
   even if that was in an earlier interval, and flags each interval in which it has lasted longer than
   the threshold. So a silence that's still within the threshold at a rollover flags only the later
-  interval. Flagging both would mean holding each upload until the next heartbeat.
+  interval. With a threshold of 10m, a silence from 8:05 to 8:16 leaves 8:00 to 8:15 complete.
+  Flagging both would mean holding each upload until the next heartbeat.
 - **Should a threshold of fifteen minutes or more be refused?** It's accepted, since the spec sets no
-  limit. With one, a detector can be silent for a whole interval before it's flagged.
+  limit. With one, a detector can be dead for a whole interval, which is reported as a complete zero.
+- **Should an interval that was joined late always be a dropout?** It's one only if the silence was
+  over the threshold. With a threshold of 10m, a restart at 8:09 reports six minutes of vehicles as a
+  complete count. Flagging it always would also flag a caller that replays the messages it missed.
+- **May one action's attempt delay the others?** Attempts run one at a time, so it does. After a day
+  with no roll, an action that hangs delays a healthy one by up to 48 minutes. Running the actions side
+  by side would end that, but they could no longer rely on running alone.
+- **Is a panic in an upload action a failed upload?** It's taken for a bug and isn't caught, so the open
+  counts and every action's waiting reports are lost with the program. `tasks.isolated` could make it a
+  failure that's retried.
+- **Should waiting uploads survive a restart?** A Roller can't be given them back, and Pending has no
+  JSON form, so the caller has to save each name and report, and send them itself.
+- **Should two actions with one name be refused?** Both run, but their failures and pending reports look
+  alike, so a saved report doesn't say which of them still needs it.
 
 ## Rules that must always hold
 1. Every timestamp belongs to exactly one interval, found by floor division from the origin.
 2. No vehicle is lost or counted twice: a closed interval's counts are those of the detections that
    were accepted for it, and add up to its total.
-3. A dead loop never looks like an empty road: an interval with a heartbeat gap over the threshold is
-   a dropout, and no other interval is.
+3. An interval in which a detector's silence was over the threshold is a dropout, and no other
+   interval is.
 4. Every interval closes once, in order, and never changes afterward.
 5. Each upload action gets each closed interval, first in interval order, and never again once it has
    succeeded.
-6. A failed upload is kept until it succeeds, and doesn't hold back later intervals or other actions.
+6. A failed upload is kept until it succeeds, and later intervals and other actions never wait for that.
+   Once a new interval is due, it waits for at most one retry of each action.
 
 ## Other rules
 - Only heartbeats show that a detector is alive. Detections don't, since a faulty loop can chatter.
 - A gap of exactly the threshold isn't a dropout.
 - One silent detector makes the whole interval a dropout, for all lanes.
 - Until a detector's first heartbeat, its silence is measured from the start of the first interval. So
-  an interval that was joined more than the threshold after its start is a dropout.
+  an interval that was joined more than the threshold after its start is a dropout. A heartbeat from
+  before that interval counts like any other, so an old one can make it a dropout.
 - A heartbeat for a closed interval is accepted. It doesn't change that interval, but may shorten a
   silence in the next.
 - A message from the future is kept for its own interval, and closes nothing.
-- A `now` that goes back closes nothing and reopens nothing.
+- A `now` that goes back closes nothing and reopens nothing. Paused retries wait until it catches up.
 - Detections have no ids, so one that's handed over twice is counted twice.
 - Lanes are numbered across the whole site. Any number is a lane, and any text is a class.
 - A lane and class with no vehicles has no entry in a report's counts.
@@ -42,5 +58,3 @@
 - Retries never give up. A report that fails again goes behind the others that are waiting.
 - A failed first attempt starts a pause only if none of that action's reports was waiting. Otherwise
   the planned retry stands, so the new report may be retried sooner, even in the same roll.
-- A panic in an upload action isn't a failed upload. It isn't caught, so what was waiting is lost.
-- Two actions may have the same name. Both run, but their failures and pending reports look alike.

@@ -70,11 +70,15 @@ where `partial` has the vehicles that were detected anyway.
 - The package never reads the date. Call `roll` every second or so with a clock that you trust, since
   it closes every interval up to that time, for good.
 - Messages may come in any order. An interval stays open for the site's `grace` (0s) after its end.
-- `roll` waits for the actions, one at a time. An attempt fails after its Upload's `timeout` (30s).
-  Retries then pause for `retry_delay` (1m), counted from that roll's `now`, so keep it longer than the
-  timeout. Each roll makes at most `retries_per_roll` (10) for each action, and stops at a failure.
+- A silence within `gap_threshold` isn't flagged, so keep that well under fifteen minutes.
+- `roll` waits for the actions, one at a time. An attempt fails if it's still waiting after its Upload's
+  `timeout` (30s). Retries then pause for `retry_delay` (1m), counted from that roll's `now`, so keep it
+  longer than all the actions' timeouts together.
+- Each roll makes at most `retries_per_roll` (10) retries for each action. It stops at a failure, and
+  makes just one for each action once the next interval has come due.
 - A retried interval may arrive after later ones, or twice if a reply was lost.
-- Everything is in memory. Save `pending()` before your program ends, if you need those reports.
+- Everything is in memory, and a panic in an action isn't caught. Save the reports in `pending()` before
+  your program ends, if you need them.
 
 ## What's proved
 These are proved of the calls above, for every call that returns or fails.
@@ -89,15 +93,16 @@ These are proved of the calls above, for every call that returns or fails.
   them.
 - An interval that contains a heartbeat gap over the threshold is a dropout. A dropout names exactly
   the detectors whose silence was over the threshold at some time in the interval, once each, and
-  there's at least one.
+  there's at least one. Silence is measured from the last heartbeat, or from the start of the first
+  interval if there has been none.
 - `roll` closes exactly the intervals that are due, once each and in order.
 - Each action gets a first attempt at each closed interval, in order, whatever has failed before. The
   report then waits, unchanged, until an attempt succeeds, and isn't attempted again after that.
 - If an action's retry is due, `roll` attempts its longest-waiting report, whatever happens to the other
   actions. That report is then delivered, or `roll` returns a failure for it.
-- A round of retries takes an action's reports in turn, up to `retries_per_roll` or the first failure.
-  The failed one goes to the back, and retries pause for `retry_delay`. A new interval never puts off a
-  retry that's already planned.
+- A round of retries takes an action's reports in turn, up to `retries_per_roll`, the first failure or
+  the end of its time. A failed one goes to the back, and retries pause for `retry_delay`. A new
+  interval never puts off a retry that's already planned.
 - `pending()` lists every waiting report of every action, under that action's name, and nothing else.
 
 The proofs stop at the call of your action. They assume that it doesn't itself roll another Roller, and
@@ -108,6 +113,7 @@ they say nothing about what the receiver stores, or how long anything takes.
   timeout or a cancel as failed.
 - That `roll` makes just one round of retries for each action, after the new intervals, and returns every
   failed attempt with its error.
+- That a round's time ends when the next interval comes due, so that a backlog doesn't hold it back.
 - The order of `pending()`, the defaults, `interval_length` and the JSON.
 - That a program which copies a Roller doesn't compile.
 

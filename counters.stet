@@ -166,7 +166,7 @@ pub fn Counter.close_next(edit self, now: Moment) -> Report? {
     report.number == old @oldest and @oldest == old @oldest + 1 and @is_true_report(report)
   }
 
-  // A dead loop never looks like an empty road.
+  // A silence over the threshold never looks like an empty road.
   claim if result is some(report) { @hides_no_gap(report) }
 
   if @time_until_due(now) > 0s { return none }

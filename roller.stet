@@ -113,7 +113,7 @@ pub fn Roller.roll(edit self, now: Moment) -> Rollover uses Clock.monotonic, tas
   claim every report in result.closed { (old @counter).is_true_report(report) }
   claim @counter.has_same_messages(old @counter) and @uploaders.size == old @uploaders.size
 
-  // A dead loop never looks like an empty road.
+  // A silence over the threshold never looks like an empty road.
   claim every report in result.closed { (old @counter).hides_no_gap(report) }
 
   // No action starts over, which would forget the uploads that it owes.
