@@ -73,6 +73,9 @@ pub type Counter {
   // The start of the first interval.
   pub readonly began: ProofOnly<Moment>,
 
+  // When counting started, which may be partway through the first interval.
+  pub readonly running_since: ProofOnly<Moment>,
+
   // By interval number, for the open intervals that have had a detection.
   tallies: Map<Int, Tally> = Map(),
   watches: Map<Text, Watch>,
@@ -113,7 +116,7 @@ pub fn Counter.new(take site: Site, now: Moment) -> Counter fails SetupError {
     watches[name] = Watch.new(start)
   }
 
-  Counter { site, oldest, start, began: proof_only(start), watches }
+  Counter { site, oldest, start, began: proof_only(start), running_since: proof_only(now), watches }
 }
 
 pub fn Counter.detect(edit self, detection: Detection) fails Refusal {
@@ -123,7 +126,7 @@ pub fn Counter.detect(edit self, detection: Detection) fails Refusal {
   claim (fails :unknown_detector) == not @site.detectors.has(detection.detector)
   claim if succeeds { @accepted == old @accepted + [detection] } else { identical(self, old self) }
   claim @oldest == old @oldest and @site == old @site and identical(@watches, old @watches)
-  claim @began == old @began
+  claim @began == old @began and @running_since == old @running_since
 
   // Nothing would notice if an unlisted detector died.
   if not @watches.has(detection.detector) { fail :unknown_detector }
@@ -144,7 +147,7 @@ pub fn Counter.heartbeat(edit self, detector: Str, at: Moment) fails Refusal {
   }
 
   claim @oldest == old @oldest and @site == old @site and @accepted == old @accepted
-  claim @began == old @began
+  claim @began == old @began and @running_since == old @running_since
 
   edit watch = @watches.get(detector) else fail :unknown_detector
   watch.hear(at)
@@ -168,6 +171,9 @@ pub fn Counter.close_next(edit self, now: Moment) -> Report? {
 
   // A silence over the threshold never looks like an empty road.
   claim if result is some(report) { @hides_no_gap(report) }
+
+  // Time that nobody watched never looks like a full count.
+  claim if result is some(report) and report.outcome is :complete(_) { @has_watched(report) }
 
   if @time_until_due(now) > 0s { return none }
   end = @start + interval_length
@@ -238,6 +244,7 @@ pub spec fn Counter.is_new(self, site: Site, now: Moment) -> Bool {
     and is_within(site.origin, @oldest, now)
     and @accepted == []
     and @began == @start
+    and @running_since == now
     and every name in site.detectors { @heard(name) == [] }
 }
 
@@ -257,10 +264,14 @@ pub spec fn Counter.is_true_report(self, report: Report) -> Bool {
     report.tally().count(bin) == count_in(@accepted, origin, report.number, bin)
   }
 
-  has_silences = every name: Text {
-    report.blames(name)
-      == (@site.detectors.has(name)
-        and was_overdue(@heard(name), @began, @site.gap_threshold, report.start, report.end))
+  has_silences = if report.start < @running_since {
+    report.outcome is :dropout(dropout) and dropout.silent_detectors == @site.detectors
+  } else {
+    every name: Text {
+      report.blames(name)
+        == (@site.detectors.has(name)
+          and was_overdue(@heard(name), @began, @site.gap_threshold, report.start, report.end))
+    }
   }
 
   has_cause = if report.outcome is :dropout(dropout) {
@@ -283,9 +294,13 @@ pub spec fn Counter.hides_no_gap(self, report: Report) -> Bool {
   }
 }
 
+// Whether counting had started by the start of a report's interval.
+pub spec fn Counter.has_watched(self, report: Report) -> Bool { @running_since <= report.start }
+
 pub spec fn Counter.has_same_messages(self, other: Counter) -> Bool {
   @site == other.site
     and @began == other.began
+    and @running_since == other.running_since
     and @accepted == other.accepted
     and every name: Text { @heard(name) == other.heard(name) }
 }

@@ -78,7 +78,7 @@ pub fn Roller.detect(edit self, detection: Detection) fails Refusal {
   claim if succeeds { @counter.accepted == before.accepted + [detection] }
   claim if fails { identical(@counter, before) }
   claim @counter.site == before.site and @counter.oldest == before.oldest
-  claim @counter.began == before.began
+  claim @counter.began == before.began and @counter.running_since == before.running_since
   claim every name: Text { @counter.heard(name) == before.heard(name) }
   claim identical(@uploaders, old @uploaders)
 
@@ -97,7 +97,7 @@ pub fn Roller.heartbeat(edit self, detector: Str, at: Moment) fails Refusal {
   }
 
   claim @counter.site == before.site and @counter.oldest == before.oldest
-  claim @counter.began == before.began
+  claim @counter.began == before.began and @counter.running_since == before.running_since
   claim @counter.accepted == before.accepted and identical(@uploaders, old @uploaders)
 
   @counter.heartbeat(detector, at)
@@ -115,6 +115,11 @@ pub fn Roller.roll(edit self, now: Moment) -> Rollover uses Clock.monotonic, tas
 
   // A silence over the threshold never looks like an empty road.
   claim every report in result.closed { (old @counter).hides_no_gap(report) }
+
+  // Time that nobody watched never looks like a full count.
+  claim every report in result.closed {
+    if report.outcome is :complete(_) { (old @counter).has_watched(report) }
+  }
 
   // No action starts over, which would forget the uploads that it owes.
   claim every at, uploader in @uploaders { uploader.is_same_action((old @uploaders)[at]) }
@@ -141,6 +146,10 @@ pub fn Roller.roll(edit self, now: Moment) -> Rollover uses Clock.monotonic, tas
     invariant @counter.oldest == old @counter.oldest + closed.size
     invariant every each in closed { (old @counter).is_true_report(each) }
     invariant every each in closed { (old @counter).hides_no_gap(each) }
+    invariant every each in closed {
+      if each.outcome is :complete(_) { (old @counter).has_watched(each) }
+    }
+
     invariant @uploaders.size == old @uploaders.size
     invariant every at, uploader in @uploaders { uploader.keeps_retry_of((old @uploaders)[at]) }
     invariant every at, uploader in @uploaders {

@@ -7,6 +7,7 @@ const origin = Moment.epoch() + 7m
 const first_start = -15
 
 type Minute = Int where -25 <= it <= 50
+type LateStart = Int where first_start < it < first_start + 15
 type Threshold = Int where 1 <= it <= 20
 type Grace = Int where 0 <= it <= 20
 type Detector = north | south
@@ -20,6 +21,7 @@ type Step = detect(Vehicle) | beat(Detector, Minute) | steady(Minute, Minute) | 
 
 type Model {
   threshold: Int,
+  started: Int,
   open_from: Int = first_start,
   vehicles: List<Vehicle> = [],
   beats: List<(Detector, Int)> = [],
@@ -35,7 +37,10 @@ fn Model.was_silent(self, detector: Detector) -> Bool {
 }
 
 fn Model.close(edit self, outcome: Outcome) {
-  silent = Detector.all.filter(detector => @was_silent(detector)).map(detector => detector.name)
+  is_late = @started > @open_from
+  silent =
+    Detector.all.filter(detector => is_late or @was_silent(detector)).map(detector => detector.name)
+
   tally = match outcome {
     :complete(counted) => {
       expect silent.is_empty()
@@ -64,7 +69,13 @@ fn beat(edit counts: Roller, edit model: Model, detector: Detector, minute: Int)
   model.beats.push((detector, minute))
 }
 
-test "a Roller agrees with the model" (threshold: Threshold, grace: Grace, steps: List<Step>) {
+test "a Roller agrees with the model" (
+  threshold: Threshold,
+  grace: Grace,
+  late_start: LateStart?,
+  steps: List<Step>,
+) {
+  started: Int = late_start else first_start
   site = Site {
     origin,
     detectors: ["north", "south"],
@@ -73,7 +84,7 @@ test "a Roller agrees with the model" (threshold: Threshold, grace: Grace, steps
   }
 
   roller.run(() => {
-    var counts = Roller.new(site, time(-10), []), model = Model { threshold }
+    var counts = Roller.new(site, time(started), []), model = Model { threshold, started }
     for step in steps + [:roll(50)] {
       match step {
         :detect(vehicle) => {
