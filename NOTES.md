@@ -13,9 +13,6 @@
   Flagging both would mean holding each upload until the next heartbeat.
 - **Should a threshold of fifteen minutes or more be refused?** It's accepted, since the spec sets no
   limit. With one, a detector can be dead for a whole interval, which is reported as a complete zero.
-- **Should an interval that was joined late always be a dropout?** It's one only if the silence was
-  over the threshold. With a threshold of 10m, a restart at 8:09 reports six minutes of vehicles as a
-  complete count. Flagging it always would also flag a caller that replays the messages it missed.
 - **May one action's attempt delay the others?** Attempts run one at a time, so it does. After a day
   with no roll, an action that hangs delays a healthy one by up to 48 minutes. Running the actions side
   by side would end that, but they could no longer rely on running alone.
@@ -31,8 +28,8 @@
 1. Every timestamp belongs to exactly one interval, found by floor division from the origin.
 2. No vehicle is lost or counted twice: a closed interval's counts are those of the detections that
    were accepted for it, and add up to its total.
-3. An interval in which a detector's silence was over the threshold is a dropout, and no other
-   interval is.
+3. An interval in which a detector's silence was over the threshold is a dropout, and so is one that
+   started before the Roller did. No other interval is.
 4. Every interval closes once, in order, and never changes afterward.
 5. Each upload action gets each closed interval, first in interval order, and never again once it has
    succeeded.
@@ -43,9 +40,9 @@
 - Only heartbeats show that a detector is alive. Detections don't, since a faulty loop can chatter.
 - A gap of exactly the threshold isn't a dropout.
 - One silent detector makes the whole interval a dropout, for all lanes.
-- Until a detector's first heartbeat, its silence is measured from the start of the first interval. So
-  an interval that was joined more than the threshold after its start is a dropout. A heartbeat from
-  before that interval counts like any other, so an old one can make it a dropout.
+- Until a detector's first heartbeat, its silence is measured from the start of the first interval,
+  even if the Roller started later. A heartbeat from before that interval counts like any other, so an
+  old one can make it a dropout.
 - A heartbeat for a closed interval is accepted. It doesn't change that interval, but may shorten a
   silence in the next.
 - A message from the future is kept for its own interval, and closes nothing.

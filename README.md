@@ -1,8 +1,8 @@
 # roller
 A Stet package that bins vehicle detections into fifteen-minute counts for each lane and class. As
 each interval closes, it runs your upload actions, and retries those that fail. If a detector's
-heartbeats had a gap, the interval is reported as a dropout, so a dead loop isn't taken for an empty
-road.
+heartbeats had a gap, or counting started late, the interval is reported as a dropout, so a dead loop
+isn't taken for an empty road.
 
 Add it with `stet add DIR traffic/roller`, where DIR is this folder. Then write `may use Clock, tasks` below
 its entry in your package.stet, which it needs to run and time uploads.
@@ -69,6 +69,11 @@ where `partial` has the vehicles that were detected anyway.
 
 - The package never reads the date. Call `roll` every second or so with a clock that you trust, since
   it closes every interval up to that time, for good.
+- If a Roller starts after its first interval's start, by however little, that interval is a dropout
+  that names every detector. Heartbeats stamped earlier don't clear it. Detections stamped anywhere in it
+  are accepted, and go in its partial counts.
+- To replay stored messages, start the Roller at the time that the replay begins. That is, give
+  `Roller.new` the start of the period that they cover, and not the present time.
 - Messages may come in any order. An interval stays open for the site's `grace` (0s) after its end.
 - A silence within `gap_threshold` isn't flagged, so keep that well under fifteen minutes.
 - `roll` waits for the actions, one at a time. An attempt fails if it's still waiting after its Upload's
@@ -91,10 +96,12 @@ These are proved of the calls above, for every call that returns or fails.
 - A closed interval's count for each lane and class is the number of those detections that were
   accepted for it, and no entry is zero. The counts add up to its total, which is the number of all of
   them.
-- An interval that contains a heartbeat gap over the threshold is a dropout. A dropout names exactly
-  the detectors whose silence was over the threshold at some time in the interval, once each, and
-  there's at least one. Silence is measured from the last heartbeat, or from the start of the first
-  interval if there has been none.
+- An interval that started before the Roller did is a dropout that names every detector, in the site's
+  order.
+- An interval that contains a heartbeat gap over the threshold is a dropout. Unless it was joined late,
+  a dropout names exactly the detectors whose silence was over the threshold at some time in the
+  interval, once each, and there's at least one. Silence is measured from the last heartbeat, or from
+  the start of the first interval if there has been none.
 - `roll` closes exactly the intervals that are due, once each and in order.
 - Each action gets a first attempt at each closed interval, in order, whatever has failed before. The
   report then waits, unchanged, until an attempt succeeds, and isn't attempted again after that.

@@ -74,7 +74,7 @@ pub type Counter {
   pub readonly began: ProofOnly<Moment>,
 
   // When counting started, which may be partway through the first interval.
-  pub readonly running_since: ProofOnly<Moment>,
+  pub readonly running_since: Moment,
 
   // By interval number, for the open intervals that have had a detection.
   tallies: Map<Int, Tally> = Map(),
@@ -82,6 +82,7 @@ pub type Counter {
   pub readonly accepted: ProofOnly<List<Detection>> = proof_only([]),
 }
   claim @site.grace >= 0s and @site.gap_threshold > 0s
+  claim @site.detectors.size > 0 and has_no_repeats(@site.detectors)
   claim @start.micros() == start_micros(@site.origin, @oldest)
   claim every name: Text { @watches.has(name) == @site.detectors.has(name) }
   claim every _, watch in @watches { watch.began == @began and watch.checked_until == @start }
@@ -116,7 +117,7 @@ pub fn Counter.new(take site: Site, now: Moment) -> Counter fails SetupError {
     watches[name] = Watch.new(start)
   }
 
-  Counter { site, oldest, start, began: proof_only(start), running_since: proof_only(now), watches }
+  Counter { site, oldest, start, began: proof_only(start), running_since: now, watches }
 }
 
 pub fn Counter.detect(edit self, detection: Detection) fails Refusal {
@@ -178,7 +179,10 @@ pub fn Counter.close_next(edit self, now: Moment) -> Report? {
   if @time_until_due(now) > 0s { return none }
   end = @start + interval_length
   tally = @tallies.swap_remove(@oldest) else Tally.new()
-  silent_detectors = check_all(edit @watches, @start, end, @site.gap_threshold)
+  overdue = check_all(edit @watches, @start, end, @site.gap_threshold)
+
+  // Before counting started, no detector was being heard.
+  silent_detectors = if @start < @running_since { @site.detectors } else { overdue }
   outcome: Outcome = if silent_detectors.is_empty() {
     :complete(tally)
   } else {

@@ -1,5 +1,6 @@
 // Bins vehicle detections into fifteen-minute counts for each lane and class, and uploads each
-// interval as it closes. An interval in which a detector went silent is reported as a dropout.
+// interval as it closes. An interval in which a detector went silent, or that was joined late, is
+// reported as a dropout.
 
 pub module
 
@@ -43,7 +44,7 @@ pub data Pending { upload: Text, report: Report }
 // Upload actions can only be stored and run inside this call, so make and use a Roller in `work`.
 pub fn run<R: Owned, E>(work: scope fn() -> R fails E) -> R fails E { runs.keeping(work) }
 
-// The first interval is the one that `now` belongs to.
+// The first interval is the one that `now` belongs to. It's a dropout unless `now` is its start.
 pub fn Roller.new(take site: Site, now: Moment, take actions: List<Upload>) -> Roller
     fails SetupError {
   claim succeeds == (old site).is_usable_at(now)
