@@ -51,3 +51,19 @@ test "a late start names every detector in the site's order, even if just one wa
       == ["dropout of south and west and north with 0", "dropout of west with 0"]
   })
 }
+
+test "a threshold is refused if it would let a detector be dead for a whole interval" {
+  lax = Site { ..site, gap_threshold: each(15m, 20m) }
+  expect roller.run(() => { _ = Roller.new(lax, eight_am, []) }) fails _
+}
+
+test "just under that threshold, heartbeats at an interval's two ends aren't enough" {
+  roller.run(() => {
+    var counts = Roller.new(Site { ..site, gap_threshold: 14m + 59s }, eight_am, [])
+    for minute in [0, 15] {
+      beat_every_minute(edit counts, site.detectors, minute, minute)
+    }
+
+    expect close(edit counts, 15) == ["dropout of north and south with 0"]
+  })
+}
