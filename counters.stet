@@ -298,8 +298,13 @@ pub spec fn Counter.hides_no_gap(self, report: Report) -> Bool {
   }
 }
 
-// Whether counting had started by the start of a report's interval.
-pub spec fn Counter.has_watched(self, report: Report) -> Bool { @running_since <= report.start }
+// Whether counting had started by the start of a report's interval, and every detector sent a
+// heartbeat in it.
+pub spec fn Counter.has_watched(self, report: Report) -> Bool {
+  @running_since <= report.start and every name in @site.detectors {
+    any beat in @heard(name) { report.start <= beat < report.end }
+  }
+}
 
 pub spec fn Counter.has_same_messages(self, other: Counter) -> Bool {
   @site == other.site

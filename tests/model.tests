@@ -44,6 +44,10 @@ fn Model.close(edit self, outcome: Outcome) {
   tally = match outcome {
     :complete(counted) => {
       expect silent.is_empty()
+      for detector in Detector.all {
+        expect @beats.any(((who, at)) => who == detector and @open_from <= at < @open_from + 15)
+      }
+
       counted
     }
     :dropout(dropout) => {
