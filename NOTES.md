@@ -11,8 +11,6 @@
   the threshold. So a silence that's still within the threshold at a rollover flags only the later
   interval. With a threshold of 10m, a silence from 8:05 to 8:16 leaves 8:00 to 8:15 complete.
   Flagging both would mean holding each upload until the next heartbeat.
-- **Should a threshold of fifteen minutes or more be refused?** It's accepted, since the spec sets no
-  limit. With one, a detector can be dead for a whole interval, which is reported as a complete zero.
 - **May one action's attempt delay the others?** Attempts run one at a time, so it does. After a day
   with no roll, an action that hangs delays a healthy one by up to 48 minutes. Running the actions side
   by side would end that, but they could no longer rely on running alone.
@@ -30,10 +28,12 @@
    were accepted for it, and add up to its total.
 3. An interval in which a detector's silence was over the threshold is a dropout, and so is one that
    started before the Roller did. No other interval is.
-4. Every interval closes once, in order, and never changes afterward.
-5. Each upload action gets each closed interval, first in interval order, and never again once it has
+4. An interval is complete only if the Roller was running from its start, and every detector sent a
+   heartbeat in it.
+5. Every interval closes once, in order, and never changes afterward.
+6. Each upload action gets each closed interval, first in interval order, and never again once it has
    succeeded.
-6. A failed upload is kept until it succeeds, and later intervals and other actions never wait for that.
+7. A failed upload is kept until it succeeds, and later intervals and other actions never wait for that.
    Once a new interval is due, it waits for at most one retry of each action.
 
 ## Other rules
@@ -51,7 +51,8 @@
 - Lanes are numbered across the whole site. Any number is a lane, and any text is a class.
 - A lane and class with no vehicles has no entry in a report's counts.
 - A site is refused if it has no detectors, two with one name, a threshold that isn't positive or a
-  negative grace period, or if its first interval would start before the earliest Moment.
+  negative grace period, or if its first interval would start before the earliest Moment. Failing those,
+  it's refused for a threshold of fifteen minutes or more.
 - Retries never give up. A report that fails again goes behind the others that are waiting.
 - A failed first attempt starts a pause only if none of that action's reports was waiting. Otherwise
   the planned retry stands, so the new report may be retried sooner, even in the same roll.

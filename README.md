@@ -75,7 +75,7 @@ where `partial` has the vehicles that were detected anyway.
 - To replay stored messages, start the Roller at the time that the replay begins. That is, give
   `Roller.new` the start of the period that they cover, and not the present time.
 - Messages may come in any order. An interval stays open for the site's `grace` (0s) after its end.
-- A silence within `gap_threshold` isn't flagged, so keep that well under fifteen minutes.
+- A silence within `gap_threshold` isn't flagged. A threshold of fifteen minutes or more is refused.
 - `roll` waits for the actions, one at a time. An attempt fails if it's still waiting after its Upload's
   `timeout` (30s). Retries then pause for `retry_delay` (1m), counted from that roll's `now`, so keep it
   longer than all the actions' timeouts together.
@@ -96,6 +96,8 @@ These are proved of the calls above, for every call that returns or fails.
 - A closed interval's count for each lane and class is the number of those detections that were
   accepted for it, and no entry is zero. The counts add up to its total, which is the number of all of
   them.
+- An interval is complete only if the Roller was running from its start, and every detector sent a
+  heartbeat in it.
 - An interval that started before the Roller did is a dropout that names every detector, in the site's
   order.
 - An interval that contains a heartbeat gap over the threshold is a dropout. Unless it was joined late,

@@ -12,7 +12,7 @@ pub data Site {
   // The names of all the detectors, each of which has to send heartbeats.
   detectors: List<Text>,
 
-  // The longest silence that isn't a dropout.
+  // The longest silence that isn't a dropout. It has to be under fifteen minutes.
   gap_threshold: Duration,
 
   // How long an interval stays open after its end, for messages that are still on their way.
@@ -23,6 +23,7 @@ pub type SetupError =
   | no_detectors
   | duplicate_detector(Text)
   | threshold_not_positive
+  | threshold_too_long
   | negative_grace
   | start_too_early
 
@@ -32,6 +33,7 @@ SetupError is Shown {
       :no_detectors => "a site needs at least one detector"
       :duplicate_detector(name) => "two detectors are named {name}"
       :threshold_not_positive => "the gap threshold has to be more than zero"
+      :threshold_too_long => "the gap threshold has to be less than fifteen minutes"
       :negative_grace => "the grace period can't be negative"
       :start_too_early => "the first interval would start before the earliest Moment"
     }
@@ -81,7 +83,7 @@ pub type Counter {
   watches: Map<Text, Watch>,
   pub readonly accepted: ProofOnly<List<Detection>> = proof_only([]),
 }
-  claim @site.grace >= 0s and @site.gap_threshold > 0s
+  claim @site.grace >= 0s and 0s < @site.gap_threshold < interval_length
   claim @site.detectors.size > 0 and has_no_repeats(@site.detectors)
   claim @start.micros() == start_micros(@site.origin, @oldest)
   claim every name: Text { @watches.has(name) == @site.detectors.has(name) }
@@ -116,6 +118,9 @@ pub fn Counter.new(take site: Site, now: Moment) -> Counter fails SetupError {
     if watches.has(name) { fail :duplicate_detector(name) }
     watches[name] = Watch.new(start)
   }
+
+  // A detector could be dead for a whole interval, which would look like an empty road.
+  if site.gap_threshold >= interval_length { fail :threshold_too_long }
 
   Counter { site, oldest, start, began: proof_only(start), running_since: now, watches }
 }
@@ -239,7 +244,7 @@ pub spec fn Site.is_usable_at(self, now: Moment) -> Bool {
   has_names = @detectors.size > 0 and has_no_repeats(@detectors)
   earliest = -(1 << 59)
   has_start = start_micros(@origin, interval_of(@origin, now)) >= earliest
-  has_names and @gap_threshold > 0s and @grace >= 0s and has_start
+  has_names and 0s < @gap_threshold < 15m and @grace >= 0s and has_start
 }
 
 // Whether this has just started at a site, in the interval of `now`, and has had no messages.

@@ -94,3 +94,9 @@ test "a site that can't be counted is refused" {
   expect Counter.new(Site { ..site, grace: -1us }, noon) fails :negative_grace
   expect Counter.new(site, earliest) fails :start_too_early
 }
+
+test "a threshold that's too long is the reason only if the site has no other fault" {
+  lax = Site { ..site, gap_threshold: 15m }
+  expect Counter.new(Site { ..lax, grace: -1us }, noon) fails :negative_grace
+  expect Counter.new(Site { ..lax, detectors: ["a", "a"] }, noon) fails :duplicate_detector("a")
+}

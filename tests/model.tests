@@ -87,6 +87,11 @@ test "a Roller agrees with the model" (
     grace: 1m * grace,
   }
 
+  if threshold >= 15 {
+    expect roller.run(() => { _ = Roller.new(site, time(started), []) }) fails :threshold_too_long
+    return
+  }
+
   roller.run(() => {
     var counts = Roller.new(site, time(started), []), model = Model { threshold, started }
     for step in steps + [:roll(50)] {

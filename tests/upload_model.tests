@@ -111,7 +111,7 @@ test "uploads agree with the model, and each is stored once in the end" (
   steps: Steps,
 ) {
   roller.run(() => {
-    site = Site { origin, detectors: ["north"], gap_threshold: 20m }
+    site = Site { origin, detectors: ["north"], gap_threshold: 14m }
     uploads = Action.all.map(action => upload(action, settings[Int(action)]))
     var counts = Roller.new(site, origin + 1m * first_minute, uploads)
     var queues = Action.all.map(action => Queue { action, settings: settings[Int(action)] })
