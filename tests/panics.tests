@@ -1,0 +1,101 @@
+// Checks that a panic in an upload action is a failed attempt, and nothing worse.
+
+import roller { Detection, Pending, Report, Roller, Rollover, Site, Upload }
+import sim
+
+const eight_am = Moment.epoch() + 8h
+const site = Site { origin: Moment.epoch(), detectors: ["north", "south"], gap_threshold: 90s }
+
+port Agency {
+  store(upload: Str, report: Report) -> Bool
+}
+
+// It refuses the city's first few reports.
+shared type FakeAgency { refusals: Int = 0, stored: List<(Text, Report)> = [] }
+
+FakeAgency is Agency {
+  fn store(edit self, upload: Str, report: Report) -> Bool {
+    if upload == "city" and @refusals > 0 {
+      @refusals -= 1
+      return false
+    }
+
+    @stored.push((upload, report))
+    true
+  }
+}
+
+with Agency = FakeAgency {}
+
+fn upload(name: Str) -> Upload {
+  Upload { name, send: report => if not Agency.store(name, report) { panic("it was refused") } }
+}
+
+fn time(minute: Int) -> Moment { eight_am + 1m * minute }
+
+// Hands over half an hour of heartbeats, and a car for each of its two intervals.
+fn receive(edit counts: Roller) {
+  for minute in 0..=30 {
+    for detector in site.detectors { counts.heartbeat(detector, time(minute)) }
+  }
+
+  for minute in [5, 15] {
+    counts.detect(Detection { detector: "north", lane: 1, class: "car", at: time(minute) })
+  }
+}
+
+// Returns the one interval that closed, which has to be complete with one car.
+fn only_report(rollover: Rollover, start: Moment) -> Report {
+  [report] = rollover.closed else panic("one interval should have closed")
+  expect report.start == start and report.outcome is :complete(tally) and tally.total == 1
+  report
+}
+
+fn expect_city_panicked(rollover: Rollover, reports: [Report]) {
+  expect rollover.failures.map(failure => failure.interval) == reports.map(report => report.number)
+  for failure in rollover.failures {
+    expect failure.upload == "city" and "{failure.error}" == "the upload action panicked"
+
+    // The action may have sent the report before it panicked.
+    expect not failure.error.had_no_effect()
+  }
+}
+
+test "a panic is a failed attempt that's retried, and touches no count or other action" {
+  sim.allow_panics(1)
+  Agency.refusals = 1
+  roller.run(() => {
+    var counts = Roller.new(site, eight_am, [upload("city"), upload("state")])
+    receive(edit counts)
+    rollover = counts.roll(time(15))
+    first = only_report(rollover, time(0))
+    expect_city_panicked(rollover, [first])
+    expect Agency.stored == [("state", first)]
+    expect counts.pending() == [Pending { upload: "city", report: first }]
+
+    expect counts.roll(time(16)).failures.is_empty() and counts.pending().is_empty()
+    expect Agency.stored == [("state", first), ("city", first)]
+
+    second = only_report(counts.roll(time(30)), time(15))
+    expect Agency.stored[2..] == [("city", second), ("state", second)]
+  })
+}
+
+test "an action that always panics keeps all of its reports" {
+  sim.allow_panics(4)
+  Agency.refusals = Int.max_value()
+  roller.run(() => {
+    var counts = Roller.new(site, eight_am, [upload("city"), upload("state")])
+    receive(edit counts)
+    rollover = counts.roll(time(15))
+    first = only_report(rollover, time(0))
+    expect_city_panicked(rollover, [first])
+    expect_city_panicked(counts.roll(time(16)), [first])
+
+    later = counts.roll(time(30))
+    second = only_report(later, time(15))
+    expect_city_panicked(later, [second, first])
+    expect counts.pending() == [second, first].map(report => Pending { upload: "city", report })
+    expect Agency.stored == [("state", first), ("state", second)]
+  })
+}
