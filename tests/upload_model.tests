@@ -3,6 +3,8 @@
 
 import error
 import roller { Detection, Pending, Report, Roller, Site, Upload }
+import sim
+import tasks
 
 const origin = Moment.epoch()
 const first_minute = -30
@@ -15,35 +17,44 @@ type Remainder = Int where 0 <= it <= 2
 
 data Settings { delay: Delay, batch: Batch }
 
-// An action's receiver can be down, or can reject every third interval.
-type Health = up | down | rejects(Remainder)
+// The ways in which an attempt can go wrong, and the error that `roll` should return for each.
+table Fault        | error: Str {
+  refuses          | "the agency said no"
+  hangs            | "the upload timed out or was canceled"
+  panics           | "the upload action panicked"
+  hangs_and_panics | "the upload action panicked"
+  panics_in_a_task | "the upload action panicked"
+}
+
+// An action can go wrong for every interval, or for every third one.
+type Health = up | down(Fault) | rejects(Remainder, Fault)
 type Step = roll(Jump) | traffic | set_one(Action, Health) | set_all(Health)
 type Steps = List<Step> where it.size <= 24
 
-data Attempt { action: Action, report: Report, is_stored: Bool }
+data Attempt { action: Action, report: Report, fault: Fault? }
 
-fn Health.accepts(self, report: Report) -> Bool {
+fn Health.fault_for(self, report: Report) -> Fault? {
   match self {
-    :up => true
-    :down => false
-    :rejects(remainder) => report.number.floor_mod(3) != remainder
+    :down(fault) => fault
+    :rejects(remainder, fault) if report.number.floor_mod(3) == remainder => fault
+    else => none
   }
 }
 
 port Agency {
-  store(action: Action, report: Report) -> Bool
+  store(action: Action, report: Report) -> Fault?
 }
 
 shared type FakeAgency {
-  health: List<Health> = [:down, :down, :down],
+  health: List<Health> = [:down(:refuses), :down(:hangs), :down(:panics)],
   attempts: List<Attempt> = [],
 }
 
 FakeAgency is Agency {
-  fn store(edit self, action: Action, report: Report) -> Bool {
-    is_stored = @health[Int(action)].accepts(report)
-    @attempts.push(Attempt { action, report, is_stored })
-    is_stored
+  fn store(edit self, action: Action, report: Report) -> Fault? {
+    fault = @health[Int(action)].fault_for(report)
+    @attempts.push(Attempt { action, report, fault })
+    fault
   }
 }
 
@@ -56,9 +67,9 @@ fn expected_attempts(edit queues: List<Queue>, closed: [Report], minute: Int) ->
   var attempts = List<Attempt>()
   for report in closed {
     for edit queue in queues {
-      is_stored = Agency.health[Int(queue.action)].accepts(report)
-      attempts.push(Attempt { action: queue.action, report, is_stored })
-      if is_stored { continue }
+      fault = Agency.health[Int(queue.action)].fault_for(report)
+      attempts.push(Attempt { action: queue.action, report, fault })
+      if fault is none { continue }
       if queue.reports.is_empty() { queue.resumes = minute + queue.settings.delay }
       queue.reports.push(report)
     }
@@ -68,9 +79,9 @@ fn expected_attempts(edit queues: List<Queue>, closed: [Report], minute: Int) ->
     for _ in 0..queue.settings.batch {
       if queue.reports.is_empty() or minute < queue.resumes { break }
       report = queue.reports.remove(0)
-      is_stored = Agency.health[Int(queue.action)].accepts(report)
-      attempts.push(Attempt { action: queue.action, report, is_stored })
-      if is_stored { continue }
+      fault = Agency.health[Int(queue.action)].fault_for(report)
+      attempts.push(Attempt { action: queue.action, report, fault })
+      if fault is none { continue }
       queue.reports.push(report)
       queue.resumes = minute + queue.settings.delay
     }
@@ -79,10 +90,23 @@ fn expected_attempts(edit queues: List<Queue>, closed: [Report], minute: Int) ->
   attempts
 }
 
+fn send(action: Action, report: Report) {
+  fault = Agency.store(action, report) else return
+  match fault {
+    :refuses => fail error.unavailable("the agency said no")
+    :hangs => { _ = tasks.sleep(24h) }
+    :panics => panic("a bug")
+    :hangs_and_panics => if tasks.sleep(24h) is not :woke { panic("a bug") }
+    :panics_in_a_task => tasks.each_index(2, index => if index == 1 { panic("a bug") })
+  }
+}
+
+// The timeout is short, so that no round of retries runs into the next interval.
 fn upload(action: Action, settings: Settings) -> Upload {
   Upload {
     name: action.name,
-    send: report => if not Agency.store(action, report) { fail error.unavailable() },
+    send: report => send(action, report),
+    timeout: 10ms,
     retry_delay: 1m * settings.delay,
     retries_per_roll: settings.batch,
   }
@@ -95,9 +119,11 @@ fn roll(edit counts: Roller, edit queues: List<Queue>, minute: Int) -> List<Repo
   attempts = expected_attempts(edit queues, rollover.closed, minute)
   expect Agency.attempts[earlier..] == attempts
 
-  failed = attempts.filter(attempt => not attempt.is_stored)
-  expect rollover.failures.map(failure => "{failure.upload} {failure.interval}")
-    == failed.map(attempt => "{attempt.action.name} {attempt.report.number}")
+  expect rollover.failures.map(failure => "{failure.upload} {failure.interval} {failure.error}")
+    == attempts.filter_map(attempt => {
+      fault = try attempt.fault
+      "{attempt.action.name} {attempt.report.number} {fault.error}"
+    })
 
   expect counts.pending() == queues.flat_map(queue => {
     queue.reports.map(report => Pending { upload: queue.action.name, report })
@@ -110,6 +136,7 @@ test "uploads agree with the model, and each is stored once in the end" (
   settings: [Settings; 3],
   steps: Steps,
 ) {
+  sim.allow_panics(1000)
   roller.run(() => {
     site = Site { origin, detectors: ["north"], gap_threshold: 14m }
     uploads = Action.all.map(action => upload(action, settings[Int(action)]))
@@ -138,8 +165,16 @@ test "uploads agree with the model, and each is stored once in the end" (
     for _ in 0..=closed.size { closed.append(roll(edit counts, edit queues, latest + 20)) }
     expect counts.pending().is_empty()
     for action in Action.all {
-      stored = Agency.attempts.filter(attempt => attempt.action == action and attempt.is_stored)
+      stored = Agency.attempts.filter(attempt => attempt.action == action and attempt.fault is none)
       expect stored.map(attempt => attempt.report).sorted_by(report => report.number) == closed
     }
+
+    // Nothing that an action did has cost a vehicle.
+    counted = closed.sum(report => match report.outcome {
+      :complete(tally) => tally.total
+      :dropout(dropout) => dropout.partial.total
+    })
+
+    expect counted == steps.count(step => step is :traffic)
   })
 }
