@@ -1,6 +1,9 @@
 # Notes
 
 ## Open questions about the spec
+- **Is it enough that nearly every panic in an action is survived?** Stet ends the whole program at a
+  panic in an `atomic` block, or in a method that edits a shared value, and no package can prevent that.
+  So if an action panics there, the counts and waiting reports are still lost, despite rule 8.
 - **Uploads run "in interval order", but a failed one mustn't hold back later intervals.** Both can't
   hold of a retry. First attempts are in interval order, so a retried interval may arrive after later
   ones.
@@ -14,9 +17,6 @@
 - **May one action's attempt delay the others?** Attempts run one at a time, so it does. After a day
   with no roll, an action that hangs delays a healthy one by up to 48 minutes. Running the actions side
   by side would end that, but they could no longer rely on running alone.
-- **Is a panic in an upload action a failed upload?** It's taken for a bug and isn't caught, so the open
-  counts and every action's waiting reports are lost with the program. `tasks.isolated` could make it a
-  failure that's retried.
 - **Should waiting uploads survive a restart?** A Roller can't be given them back, and Pending has no
   JSON form, so the caller has to save each name and report, and send them itself.
 - **Should two actions with one name be refused?** Both run, but their failures and pending reports look
@@ -35,6 +35,7 @@
    succeeded.
 7. A failed upload is kept until it succeeds, and later intervals and other actions never wait for that.
    Once a new interval is due, it waits for at most one retry of each action.
+8. An action that fails, times out or panics never loses a count or a waiting report.
 
 ## Other rules
 - Only heartbeats show that a detector is alive. Detections don't, since a faulty loop can chatter.
@@ -53,6 +54,8 @@
 - A site is refused if it has no detectors, two with one name, a threshold that isn't positive or a
   negative grace period, or if its first interval would start before the earliest Moment. Failing those,
   it's refused for a threshold of fifteen minutes or more.
+- An action that's stopped for another reason, such as the memory limit, has failed too, with an error
+  that gives the reason. A panic after the timeout is reported as a panic.
 - Retries never give up. A report that fails again goes behind the others that are waiting.
 - A failed first attempt starts a pause only if none of that action's reports was waiting. Otherwise
   the planned retry stands, so the new report may be retried sooner, even in the same roll.

@@ -82,8 +82,10 @@ where `partial` has the vehicles that were detected anyway.
 - Each roll makes at most `retries_per_roll` (10) retries for each action. It stops at a failure, and
   makes just one for each action once the next interval has come due.
 - A retried interval may arrive after later ones, or twice if a reply was lost.
-- Everything is in memory, and a panic in an action isn't caught. Save the reports in `pending()` before
-  your program ends, if you need them.
+- A panic in an action is a failed attempt, whose error is "the upload action panicked". Stet logs where
+  it happened. But a panic in an `atomic` block, or in a method that edits a shared value, ends any Stet
+  program, so keep your action's work out of those.
+- Everything is in memory. Save the reports in `pending()` before your program ends, if you need them.
 
 ## What's proved
 These are proved of the calls above, for every call that returns or fails.
@@ -119,7 +121,7 @@ they say nothing about what the receiver stores, or how long anything takes.
 
 ## What's only tested
 - That an attempt gives the report to the action, stops it at its `timeout`, and counts a failure, a
-  timeout or a cancel as failed.
+  timeout, a cancel or a panic as failed. So it's only tested that `roll` survives a panic.
 - That `roll` makes just one round of retries for each action, after the new intervals, and returns every
   failed attempt with its error.
 - That a round's time ends when the next interval comes due, so that a backlog doesn't hold it back.

@@ -187,10 +187,24 @@ fn attempt(upload: Upload, report: Report) -> UploadFailure? {
 }
 
 fn send_in_time(upload: Upload, report: Report) fails error.Error {
-  // An action may ignore an interrupted wait and return as usual, with the report unsent.
-  if tasks.within(upload.timeout, () => upload.send(report)) is :cut_short(_) {
-    fail error.new(504, "the upload timed out or was canceled")
+  // Isolated, a panic ends only this attempt. `within` goes inside, to see a cancel of that task.
+  ending = tasks.isolated(() => {
+    tasks.within(upload.timeout, () => upload.send(report))
+  }) catch tasks.StopReport(stop) {
+    fail stop_error(stop.reason)
   }
+
+  // An action may ignore an interrupted wait and return as usual, with the report unsent.
+  if ending is :cut_short(_) { fail error.new(504, "the upload timed out or was canceled") }
+}
+
+// The outcome is unknown, since the action may have sent the report before it was stopped.
+fn stop_error(reason: tasks.StopReason) -> error.Error {
+  if reason is :panic {
+    return error.outcome_unknown("the upload action panicked", :app, :app)
+  }
+
+  error.outcome_unknown("the upload action was stopped: {reason}", :stopped, :system)
 }
 
 // Whether a report is waiting, and retries aren't paused.

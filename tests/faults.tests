@@ -38,14 +38,17 @@ test "whatever the network does, each interval is tried on time and succeeds jus
   roller.run(() => {
     site = Site { origin: midnight, detectors: ["north"], gap_threshold: 1m }
     var counts = Roller.new(site, midnight, [Upload { name: "agency", send }])
+
+    // An attempt that's killed can't write its journal, so the next test has that fault.
     simulate(
+      except: [:task_panic],
       () => for minute in 1..=45 {
         now = midnight + 1m * minute
         counts.detect(Detection { detector: "north", lane: 1, class: "car", at: now - 1s })
         counts.heartbeat("north", now)
         _ = counts.roll(now)
         expect Set.of(Journal.all().map(((interval, _)) => interval)).size == minute / 15
-      }
+      },
     )
 
     // The faults are over, so one retry of each is enough.
@@ -61,4 +64,34 @@ test "whatever the network does, each interval is tried on time and succeeds jus
     expect results.find(true) == results.size - 1
     expect Agency.totals.get(midnight + 15m * number) == 15
   }
+}
+
+// It takes a canceled call for a success, which leaves the Roller to notice.
+fn send_carelessly(report: Report) {
+  :complete(tally) = report.outcome else panic("the detector was never silent")
+  if Agency.store(report.start, tally.total) is not :stored | :canceled { fail error.unavailable() }
+}
+
+test "wherever an attempt is killed or canceled, its report is stored or still waiting" {
+  roller.run(() => {
+    site = Site { origin: midnight, detectors: ["north"], gap_threshold: 1m }
+    var counts = Roller.new(site, midnight, [Upload { name: "agency", send: send_carelessly }])
+    simulate(
+      () => for minute in 1..=45 {
+        now = midnight + 1m * minute
+        counts.detect(Detection { detector: "north", lane: 1, class: "car", at: now - 1s })
+        counts.heartbeat("north", now)
+        _ = counts.roll(now)
+        waiting = counts.pending().map(pending => pending.report.number)
+        for number in 0..minute / 15 {
+          expect waiting.has(number) or Agency.totals.has(midnight + 15m * number)
+        }
+      }
+    )
+
+    _ = counts.roll(midnight + 50m)
+    expect counts.pending().is_empty()
+  })
+
+  expect Agency.totals == Map.of([0m, 15m, 30m], start => (midnight + start, 15))
 }
