@@ -35,6 +35,11 @@ pub fn interval_of(origin: Moment, at: Moment) -> Int {
 pub unique type Roller { counter: Counter, uploaders: List<Uploader> }
   claim every uploader in @uploaders { uploader.next == @counter.oldest }
 
+  // The name on a failure or a pending report belongs to just one action.
+  claim every at, uploader in @uploaders {
+    every earlier in 0..at { @uploaders[earlier].upload.name != uploader.upload.name }
+  }
+
 // What one call of `roll` did.
 pub data Rollover { closed: List<Report>, failures: List<UploadFailure> }
 
