@@ -19,8 +19,6 @@
   by side would end that, but they could no longer rely on running alone.
 - **Should waiting uploads survive a restart?** A Roller can't be given them back, and Pending has no
   JSON form, so the caller has to save each name and report, and send them itself.
-- **Should two actions with one name be refused?** Both run, but their failures and pending reports look
-  alike, so a saved report doesn't say which of them still needs it.
 
 ## Rules that must always hold
 1. Every timestamp belongs to exactly one interval, found by floor division from the origin.
@@ -54,6 +52,7 @@
 - A site is refused if it has no detectors, two with one name, a threshold that isn't positive or a
   negative grace period, or if its first interval would start before the earliest Moment. Failing those,
   it's refused for a threshold of fifteen minutes or more.
+- If several actions' names are repeated, the reason gives the first to be used a second time.
 - An action that's stopped for another reason, such as the memory limit, has failed too, with an error
   that gives the reason. A panic after the timeout is reported as a panic.
 - Retries never give up. A report that fails again goes behind the others that are waiting.

@@ -60,7 +60,7 @@ where `partial` has the vehicles that were detected anyway.
 | Call | What it does |
 |-|-|
 | `roller.run(work)` | Runs the code that makes and uses a Roller. Upload actions can't be kept outside it. |
-| `Roller.new(site, now, uploads)` | Starts with the interval that `now` belongs to. |
+| `Roller.new(site, now, uploads)` | Starts with the interval that `now` belongs to. It fails if the site is faulty, or else if two actions have exactly the same name. |
 | `detect(detection)` | Counts a vehicle. It fails if the detector is unknown, or the interval is no longer open. |
 | `heartbeat(detector, at)` | Records that a detector was alive. It fails if the detector is unknown. |
 | `roll(now)` | Closes and uploads the intervals that are due, and then retries. It returns the closed reports and the failed attempts. |
@@ -90,8 +90,9 @@ where `partial` has the vehicles that were detected anyway.
 ## What's proved
 These are proved of the calls above, for every call that returns or fails.
 - Every timestamp belongs to exactly one interval, found by floor division from the origin.
-- `Roller.new` refuses just the sites that NOTES.md lists. Otherwise it keeps the site and the actions
-  as they were given, and starts with the interval that `now` belongs to.
+- `Roller.new` refuses just the sites that NOTES.md lists, and actions that share a name. It blames the
+  names only if the site is sound. Otherwise it keeps the site and the actions as they were given, and
+  starts with the interval that `now` belongs to.
 - A detection is accepted exactly when its detector is listed and its interval is open, and a heartbeat
   exactly when its detector is listed. Each is recorded as it was given. A refused one gets the right
   reason, and changes nothing.
@@ -125,6 +126,7 @@ they say nothing about what the receiver stores, or how long anything takes.
 - That `roll` makes just one round of retries for each action, after the new intervals, and returns every
   failed attempt with its error.
 - That a round's time ends when the next interval comes due, so that a backlog doesn't hold it back.
+- Which fault of a site, or which repeated name, `Roller.new` gives as its reason.
 - The order of `pending()`, the defaults, `interval_length` and the JSON.
 - That a program which copies a Roller doesn't compile.
 

@@ -26,6 +26,7 @@ pub type SetupError =
   | threshold_too_long
   | negative_grace
   | start_too_early
+  | duplicate_upload(Text)
 
 SetupError is Shown {
   fn text(self) -> Text {
@@ -36,6 +37,7 @@ SetupError is Shown {
       :threshold_too_long => "the gap threshold has to be less than fifteen minutes"
       :negative_grace => "the grace period can't be negative"
       :start_too_early => "the first interval would start before the earliest Moment"
+      :duplicate_upload(name) => "two upload actions are named {name}"
     }
   }
 }

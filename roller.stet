@@ -52,7 +52,10 @@ pub fn run<R: Owned, E>(work: scope fn() -> R fails E) -> R fails E { runs.keepi
 // The first interval is the one that `now` belongs to. It's a dropout unless `now` is its start.
 pub fn Roller.new(take site: Site, now: Moment, take actions: List<Upload>) -> Roller
     fails SetupError {
-  claim succeeds == (old site).is_usable_at(now)
+  spec is_usable = (old site).is_usable_at(now)
+
+  claim succeeds == (is_usable and has_distinct_names(old actions))
+  claim (fails :duplicate_upload(_)) == (is_usable and not has_distinct_names(old actions))
   claim if succeeds { result.counter.is_new(old site, now) }
   claim if succeeds { result.uploaders.size == old actions.size }
   claim if succeeds {
@@ -62,9 +65,24 @@ pub fn Roller.new(take site: Site, now: Moment, take actions: List<Upload>) -> R
   }
 
   counter = Counter.new(site, now)
-  var uploaders = List<Uploader>()
-  for upload in take actions { uploaders.push(Uploader.new(upload, counter.oldest)) }
+  var uploaders = List<Uploader>(), names = Set<Text>()
+  for at, upload in take actions {
+    invariant every name: Text {
+      names.has(name) == any earlier in 0..at { (old actions)[earlier].name == name }
+    }
+
+    if names.has(upload.name) { fail :duplicate_upload(upload.name) }
+    names.add(upload.name)
+    uploaders.push(Uploader.new(upload, counter.oldest))
+  }
+
   Roller { counter, uploaders }
+}
+
+spec fn has_distinct_names(actions: [Upload]) -> Bool {
+  every at, upload in actions {
+    every earlier in 0..at { actions[earlier].name != upload.name }
+  }
 }
 
 // Adds a vehicle to the interval of its timestamp.

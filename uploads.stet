@@ -5,7 +5,7 @@ import tasks
 import ./counters { Report }
 
 pub data Upload {
-  // Says which action a failure came from.
+  // Says which action a failure came from, so each needs its own.
   name: Text,
   send: later fn(Report) fails error.Error,
 

@@ -1,6 +1,6 @@
 // Checks that every upload action has a name of its own.
 
-import roller { Roller, Site, Upload }
+import roller { Roller, SetupError, Site, Upload }
 
 const eight_am = Moment.epoch() + 8h
 const site = Site { origin: Moment.epoch(), detectors: ["north", "south"], gap_threshold: 90s }
@@ -12,12 +12,9 @@ fn start(at_site: Site, names: [Text]) {
 }
 
 test "two actions with one name are refused, and the reason gives it" {
-  start(site, ["agency", "state", "agency"]) catch e {
-    expect "{e}" == "two upload actions are named agency"
-    return
-  }
-
-  panic("they were accepted")
+  expect start(site, ["agency", "state", "agency"]) fails :duplicate_upload("agency")
+  expect start(site, ["city", "state", "state", "city"]) fails :duplicate_upload("state")
+  expect "{SetupError.duplicate_upload("agency")}" == "two upload actions are named agency"
 }
 
 test "names are compared exactly" { start(site, ["agency", "Agency", "agency ", ""]) }
