@@ -4,21 +4,6 @@
 - **Is it enough that nearly every panic in an action is survived?** Stet ends the whole program at a
   panic in an `atomic` block, or in a method that edits a shared value, and no package can prevent that.
   So if an action panics there, the counts and waiting reports are still lost, despite rule 8.
-- **Uploads run "in interval order", but a failed one mustn't hold back later intervals.** Both can't
-  hold of a retry. First attempts are in interval order, so a retried interval may arrive after later
-  ones.
-- **Uploads run "once", but are retried.** Once means until the first success. If the receiver stored
-  a report and its reply was lost, it gets that report again, and should key on the interval's start.
-- **Which interval has a gap that crosses a rollover?** Silence is measured from the last heartbeat,
-  even if that was in an earlier interval, and flags each interval in which it has lasted longer than
-  the threshold. So a silence that's still within the threshold at a rollover flags only the later
-  interval. With a threshold of 10m, a silence from 8:05 to 8:16 leaves 8:00 to 8:15 complete.
-  Flagging both would mean holding each upload until the next heartbeat.
-- **May one action's attempt delay the others?** Attempts run one at a time, so it does. After a day
-  with no roll, an action that hangs delays a healthy one by up to 48 minutes. Running the actions side
-  by side would end that, but they could no longer rely on running alone.
-- **Should waiting uploads survive a restart?** A Roller can't be given them back, and Pending has no
-  JSON form, so the caller has to save each name and report, and send them itself.
 
 ## Rules that must always hold
 1. Every timestamp belongs to exactly one interval, found by floor division from the origin.
@@ -36,6 +21,12 @@
 8. An action that fails, times out or panics never loses a count or a waiting report.
 
 ## Other rules
+- First attempts are in interval order, and a retried interval may arrive after later ones.
+- An upload runs "once" in that it stops at its first success.
+- Silence is measured from the last heartbeat, even one in an earlier interval. If it's still within the
+  threshold at a rollover, it flags only the later interval. Uploads don't wait for the next heartbeat.
+- Attempts run one at a time, so an action that hangs delays the others by its timeouts.
+- Nothing survives a restart.
 - Only heartbeats show that a detector is alive. Detections don't, since a faulty loop can chatter.
 - A gap of exactly the threshold isn't a dropout.
 - One silent detector makes the whole interval a dropout, for all lanes.

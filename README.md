@@ -76,16 +76,23 @@ where `partial` has the vehicles that were detected anyway.
   `Roller.new` the start of the period that they cover, and not the present time.
 - Messages may come in any order. An interval stays open for the site's `grace` (0s) after its end.
 - A silence within `gap_threshold` isn't flagged. A threshold of fifteen minutes or more is refused.
-- `roll` waits for the actions, one at a time. An attempt fails if it's still waiting after its Upload's
-  `timeout` (30s). Retries then pause for `retry_delay` (1m), counted from that roll's `now`, so keep it
-  longer than all the actions' timeouts together.
+- A silence that's still within the threshold at a rollover flags only the later interval, and uploads
+  don't wait for the next heartbeat. So a complete interval may end in up to one threshold of silence.
+- `roll` waits for the actions, one at a time, so one that hangs delays the others by its timeouts. After
+  a day with no roll, that's up to 48 minutes with the defaults.
+- An attempt fails if it's still waiting after its Upload's `timeout` (30s). Retries then pause for
+  `retry_delay` (1m), counted from that roll's `now`, so keep it longer than all the actions' timeouts
+  together.
 - Each roll makes at most `retries_per_roll` (10) retries for each action. It stops at a failure, and
   makes just one for each action once the next interval has come due.
-- A retried interval may arrive after later ones, or twice if a reply was lost.
+- First attempts are in interval order, but a retried interval may arrive after later ones.
+- A report is attempted until its first success. If the receiver stored it and the attempt then failed,
+  as when a reply is lost, it arrives twice. So the receiver should key on the interval's start.
 - A panic in an action is a failed attempt, whose error is "the upload action panicked". Stet logs where
   it happened. But a panic in an `atomic` block, or in a method that edits a shared value, ends any Stet
   program, so keep your action's work out of those.
-- Everything is in memory. Save the reports in `pending()` before your program ends, if you need them.
+- Nothing survives a restart. If you need the reports in `pending()`, save them before your program
+  ends, and send them yourself, since a Roller can't be given them back.
 
 ## What's proved
 These are proved of the calls above, for every call that returns or fails.

@@ -67,3 +67,12 @@ test "just under that threshold, heartbeats at an interval's two ends aren't eno
     expect close(edit counts, 15) == ["dropout of north and south with 0"]
   })
 }
+
+test "a silence that's within the threshold at a rollover flags only the later interval" {
+  roller.run(() => {
+    var counts = Roller.new(Site { ..site, gap_threshold: 10m }, eight_am, [])
+    beat_every_minute(edit counts, ["south"], 0, 30)
+    for minute in [0, 5, 16, 25, 30] { counts.heartbeat("north", time(minute)) }
+    expect close(edit counts, 30) == ["complete with 0", "dropout of north with 0"]
+  })
+}
