@@ -44,8 +44,9 @@
   negative grace period, or if its first interval would start before the earliest Moment. Failing those,
   it's refused for a threshold of fifteen minutes or more.
 - If several actions' names are repeated, the reason gives the first to be used a second time.
-- An action that's stopped for another reason, such as the memory limit, has failed too, with an error
-  that gives the reason. A panic after the timeout is reported as a panic.
+- An attempt that Stet stops without a panic, as at the memory limit, has failed, with an error that
+  gives the reason.
+- An action that times out and then panics is reported as having panicked.
 - Retries never give up. A report that fails again goes behind the others that are waiting.
 - A failed first attempt starts a pause only if none of that action's reports was waiting. Otherwise
   the planned retry stands, so the new report may be retried sooner, even in the same roll.
