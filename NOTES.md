@@ -1,16 +1,14 @@
 # Notes
 
 ## Open questions about the spec
-- **Is it enough that nearly every panic in an action is survived?** Stet ends the whole program at a
-  panic in an `atomic` block, or in a method that edits a shared value, and no package can prevent that.
-  So if an action panics there, the counts and waiting reports are still lost, despite rule 8.
+None.
 
 ## Rules that must always hold
 1. Every timestamp belongs to exactly one interval, found by floor division from the origin.
 2. No vehicle is lost or counted twice: a closed interval's counts are those of the detections that
    were accepted for it, and add up to its total.
-3. An interval in which a detector's silence was over the threshold is a dropout, and so is one that
-   started before the Roller did. No other interval is.
+3. An interval in which a detector's silence was over the threshold is a dropout. So is one that
+   started before the Roller did, and one that time down overlapped, as in rule 10. No other interval is.
 4. An interval is complete only if the Roller was running from its start, and every detector sent a
    heartbeat in it.
 5. Every interval closes once, in order, and never changes afterward.
@@ -18,7 +16,17 @@
    succeeded.
 7. A failed upload is kept until it succeeds, and later intervals and other actions never wait for that.
    Once a new interval is due, it waits for at most one retry of each action.
-8. An action that fails, times out or panics never loses a count or a waiting report.
+8. An action that fails, times out or panics never loses a count or a waiting report, unless it panics
+   in an `atomic` block or in a method that edits a shared value. Stet ends the whole program there.
+9. Every vehicle accepted before a save is counted just once after the resume, and every report that
+   was waiting is still waiting, unchanged.
+10. An interval is complete only if no time down overlapped it or its grace period while it was open.
+    Time down runs from a save's time up to, but not including, the resume's time.
+11. A Roller that's resumed at the save's time, with the same actions, behaves exactly as if it had
+    never stopped.
+
+A resumed Roller forgets what was done after its save, so these rules don't cover that. An interval that
+closed or was delivered after the save is closed or delivered again.
 
 ## Other rules
 - First attempts are in interval order, and a retried interval may arrive after later ones.
@@ -26,7 +34,6 @@
 - Silence is measured from the last heartbeat, even one in an earlier interval. If it's still within the
   threshold at a rollover, it flags only the later interval. Uploads don't wait for the next heartbeat.
 - Attempts run one at a time, so an action that hangs delays the others by its timeouts.
-- Nothing survives a restart.
 - Only heartbeats show that a detector is alive. Detections don't, since a faulty loop can chatter.
 - A gap of exactly the threshold isn't a dropout.
 - One silent detector makes the whole interval a dropout, for all lanes.
@@ -50,3 +57,9 @@
 - Retries never give up. A report that fails again goes behind the others that are waiting.
 - A failed first attempt starts a pause only if none of that action's reports was waiting. Otherwise
   the planned retry stands, so the new report may be retried sooner, even in the same roll.
+- A saved text has to come back exactly. One with anything added, even a newline, is damaged.
+- Resuming never refuses a site for starting too early, since the first interval is the saved one.
+- A save's time is taken on trust, even if it's before an earlier roll, save or resume.
+- After a resume, actions run in the order that they're now given, and that's the next save's order.
+- A new `retry_delay` doesn't move a retry that was planned before the save.
+- An action that's left out of a resume is forgotten. If it comes back in a later one, it's new.
