@@ -9,7 +9,7 @@ pub type Watch {
   last_heard: Moment? = none,
   unchecked: Heap<Moment> = Heap(),
 
-  // Every heartbeat so far.
+  // Every heartbeat so far, starting with those that it was restored with.
   pub readonly heard: ProofOnly<List<Moment>> = proof_only([]),
 }
   claim is_heap(@unchecked.items(), is_earlier)
@@ -24,6 +24,24 @@ pub fn Watch.new(start: Moment) -> Watch {
   claim result.began == start and result.checked_until == start and result.heard == []
 
   Watch { began: start, checked_until: start }
+}
+
+// Carries on from another watch's `recent_heartbeats`.
+pub fn Watch.restore(began: Moment, checked_until: Moment, heartbeats: [Moment]) -> Watch {
+  proved require began <= checked_until
+
+  claim result.began == began and result.checked_until == checked_until
+  claim result.heard == heartbeats
+
+  unchecked = Heap.of(copy heartbeats, is_earlier)
+  Watch { began, checked_until, unchecked, heard: proof_only(heartbeats) }
+}
+
+// The heartbeats that a later check may need, in no order.
+pub fn Watch.recent_heartbeats(self) -> List<Moment> {
+  var heartbeats = copy @unchecked.unordered()
+  if @last_heard is some(last) { heartbeats.push(last) }
+  heartbeats
 }
 
 pub fn Watch.hear(edit self, at: Moment) {

@@ -45,3 +45,29 @@ test "a heartbeat that missed its check still shortens the silence in the next p
   for beat in [170s, 220s, 270s, 320s] { watch.hear(noon + beat) }
   expect not watch.check_until(noon + 6m, 1m)
 }
+
+fn Watch.restored(self) -> Watch { Watch.restore(@began, @checked_until, @recent_heartbeats()) }
+
+test "of the heartbeats that a check has passed, only the latest is still needed" {
+  var watch = Watch.new(noon)
+  for beat in [1m, 4m, 2m, 170s] { watch.hear(noon + beat) }
+  _ = watch.check_until(noon + 3m, 1m)
+  expect watch.recent_heartbeats().sorted() == [noon + 170s, noon + 4m]
+}
+
+type HalfMinute = Int where -3 <= it <= 19
+
+test "a restored watch finds the same silences" (periods: [List<HalfMinute>; 3]) {
+  var watch = Watch.new(noon), twin = Watch.new(noon)
+  for beats in periods {
+    for beat in beats {
+      watch.hear(noon + 30s * beat)
+      twin.hear(noon + 30s * beat)
+    }
+
+    end = watch.checked_until + 3m
+    twin = twin.restored()
+    expect twin.check_until(end, 2m) == watch.check_until(end, 2m)
+    twin = twin.restored()
+  }
+}
