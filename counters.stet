@@ -67,6 +67,9 @@ pub type Outcome = complete(Tally) | dropout(Dropout)
 // `partial` has the vehicles that were detected anyway, which may be only some of the traffic.
 pub data Dropout { silent_detectors: List<Text>, partial: Tally }
 
+// The intervals from `first` to `last`, both included.
+pub data Span { first: Int, last: Int }
+
 pub type Counter {
   pub readonly site: Site,
 
@@ -79,6 +82,9 @@ pub type Counter {
 
   // When counting started, which may be partway through the first interval.
   pub readonly running_since: Moment,
+
+  // The intervals that may have missed messages in time down.
+  pub readonly interrupted: List<Span> = [],
 
   // By interval number, for the open intervals that have had a detection.
   tallies: Map<Int, Tally> = Map(),
@@ -135,6 +141,7 @@ pub fn Counter.detect(edit self, detection: Detection) fails Refusal {
   claim if succeeds { @accepted == old @accepted + [detection] } else { identical(self, old self) }
   claim @oldest == old @oldest and @site == old @site and identical(@watches, old @watches)
   claim @began == old @began and @running_since == old @running_since
+  claim @interrupted == old @interrupted
 
   // Nothing would notice if an unlisted detector died.
   if not @watches.has(detection.detector) { fail :unknown_detector }
@@ -156,9 +163,20 @@ pub fn Counter.heartbeat(edit self, detector: Str, at: Moment) fails Refusal {
 
   claim @oldest == old @oldest and @site == old @site and @accepted == old @accepted
   claim @began == old @began and @running_since == old @running_since
+  claim @interrupted == old @interrupted
 
   edit watch = @watches.get(detector) else fail :unknown_detector
   watch.hear(at)
+}
+
+// Records that nothing was listening from `stopped` up to, but not including, `resumed`.
+pub fn Counter.add_time_down(edit self, stopped: Moment, resumed: Moment) {
+  if resumed <= stopped { return }
+  first = max(@oldest, interval_of(@site.origin, stopped - @site.grace))
+  last = interval_of(@site.origin, resumed - 1us)
+
+  // Without repeats, a cabinet that keeps rebooting can't fill the list.
+  if first <= last { @interrupted.push_unique(Span { first, last }) }
 }
 
 // How long it is until the oldest open interval can be closed.
@@ -188,8 +206,11 @@ pub fn Counter.close_next(edit self, now: Moment) -> Report? {
   tally = @tallies.swap_remove(@oldest) else Tally.new()
   overdue = check_all(edit @watches, @start, end, @site.gap_threshold)
 
-  // Before counting started, no detector was being heard.
-  silent_detectors = if @start < @running_since { @site.detectors } else { overdue }
+  // Before counting started, and in time down, no detector was being heard.
+  was_unwatched =
+    @start < @running_since or @interrupted.any(span => span.first <= @oldest <= span.last)
+
+  silent_detectors = if was_unwatched { @site.detectors } else { overdue }
   outcome: Outcome = if silent_detectors.is_empty() {
     :complete(tally)
   } else {
@@ -256,12 +277,18 @@ pub spec fn Counter.is_new(self, site: Site, now: Moment) -> Bool {
     and @accepted == []
     and @began == @start
     and @running_since == now
+    and @interrupted == []
     and every name in site.detectors { @heard(name) == [] }
 }
 
 // Whether an interval and its grace period are both over.
 pub spec fn Counter.is_due(self, number: Int, now: Moment) -> Bool {
   now.micros() >= start_micros(@site.origin, number + 1) + @site.grace.micros()
+}
+
+// Whether an interval is recorded as having been overlapped by time down.
+pub spec fn Counter.was_interrupted(self, number: Int) -> Bool {
+  any span in @interrupted { span.first <= number <= span.last }
 }
 
 // Whether a report has the right times, counts and silent detectors, for all the messages so far.
@@ -275,7 +302,7 @@ pub spec fn Counter.is_true_report(self, report: Report) -> Bool {
     report.tally().count(bin) == count_in(@accepted, origin, report.number, bin)
   }
 
-  has_silences = if report.start < @running_since {
+  has_silences = if report.start < @running_since or @was_interrupted(report.number) {
     report.outcome is :dropout(dropout) and dropout.silent_detectors == @site.detectors
   } else {
     every name: Text {
@@ -305,18 +332,21 @@ pub spec fn Counter.hides_no_gap(self, report: Report) -> Bool {
   }
 }
 
-// Whether counting had started by the start of a report's interval, and every detector sent a
-// heartbeat in it.
+// Whether counting had started by the start of a report's interval, no time down overlapped it, and
+// every detector sent a heartbeat in it.
 pub spec fn Counter.has_watched(self, report: Report) -> Bool {
-  @running_since <= report.start and every name in @site.detectors {
-    any beat in @heard(name) { report.start <= beat < report.end }
-  }
+  @running_since <= report.start
+    and not @was_interrupted(report.number)
+    and every name in @site.detectors {
+      any beat in @heard(name) { report.start <= beat < report.end }
+    }
 }
 
 pub spec fn Counter.has_same_messages(self, other: Counter) -> Bool {
   @site == other.site
     and @began == other.began
     and @running_since == other.running_since
+    and @interrupted == other.interrupted
     and @accepted == other.accepted
     and every name: Text { @heard(name) == other.heard(name) }
 }
