@@ -1,6 +1,7 @@
 // Keeps the open intervals, and closes them in order. It uses no ports, so it's told the time.
 
 import json { Json }
+import time
 import ./intervals { interval_length, interval_of, is_within, start_micros }
 import ./tallies { Bin, Tally }
 import ./watches { Watch, was_overdue }
@@ -13,10 +14,10 @@ pub data Site {
   detectors: List<Text>,
 
   // The longest silence that isn't a dropout. It has to be under fifteen minutes.
-  gap_threshold: Duration,
+  gap_threshold: time.Seconds,
 
   // How long an interval stays open after its end, for messages that are still on their way.
-  grace: Duration = 0s,
+  grace: time.Seconds = 0s,
 }
 
 pub type SetupError =
@@ -78,7 +79,7 @@ pub type Counter {
   start: Moment,
 
   // The start of the first interval.
-  pub readonly began: ProofOnly<Moment>,
+  pub readonly began: Moment,
 
   // When counting started, which may be partway through the first interval.
   pub readonly running_since: Moment,
@@ -89,6 +90,9 @@ pub type Counter {
   // By interval number, for the open intervals that have had a detection.
   tallies: Map<Int, Tally> = Map(),
   watches: Map<Text, Watch>,
+
+  // The tallies that it was restored with, and the detections that it has accepted since.
+  pub readonly carried: ProofOnly<Map<Int, Tally>> = proof_only(Map()),
   pub readonly accepted: ProofOnly<List<Detection>> = proof_only([]),
 }
   claim @site.grace >= 0s and 0s < @site.gap_threshold < interval_length
@@ -98,15 +102,29 @@ pub type Counter {
   claim every _, watch in @watches { watch.began == @began and watch.checked_until == @start }
   claim every number: Int {
     if number >= @oldest {
-      (@tallies.get(number)?.total else 0) == total_in(@accepted, @site.origin, number)
+      total_of(@tallies, number)
+        == total_of(@carried, number) + total_in(@accepted, @site.origin, number)
     }
   }
   claim every number: Int, bin: Bin {
     if number >= @oldest {
-      (if @tallies.get(number) is some(tally) { tally.count(bin) } else { 0 })
-        == count_in(@accepted, @site.origin, number, bin)
+      count_of(@tallies, number, bin)
+        == count_of(@carried, number, bin) + count_in(@accepted, @site.origin, number, bin)
     }
   }
+
+// All that a Counter needs to close its open intervals. The fields mean what they do there.
+pub data SavedCounter {
+  site: Site,
+  start: Moment,
+  began: Moment,
+  running_since: Moment,
+  interrupted: List<Span>,
+  tallies: Map<Int, Tally>,
+
+  // Each detector's recent heartbeats, in the site's order.
+  heartbeats: List<List<Moment>>,
+}
 
 // The first interval is the one that `now` belongs to.
 pub fn Counter.new(take site: Site, now: Moment) -> Counter fails SetupError {
@@ -130,7 +148,38 @@ pub fn Counter.new(take site: Site, now: Moment) -> Counter fails SetupError {
   // A detector could be dead for a whole interval, which would look like an empty road.
   if site.gap_threshold >= interval_length { fail :threshold_too_long }
 
-  Counter { site, oldest, start, began: proof_only(start), running_since: now, watches }
+  Counter { site, oldest, start, began: start, running_since: now, watches }
+}
+
+pub fn Counter.save(self) -> SavedCounter {
+  SavedCounter {
+    site: @site,
+    start: @start,
+    began: @began,
+    running_since: @running_since,
+    interrupted: @interrupted.filter(span => span.last >= @oldest),
+    tallies: @tallies,
+    heartbeats: @site.detectors.map(name => @watches[name].recent_heartbeats()),
+  }
+}
+
+// Returns none if the parts don't fit together, as they do in whatever `save` returns.
+pub fn Counter.restore(take saved: SavedCounter) -> Counter? {
+  SavedCounter { site, start, began, running_since, interrupted, tallies, heartbeats } = take saved
+  fresh = Counter.new(site, start) catch _ { return none }
+  if fresh.start != start or began > start or heartbeats.size != site.detectors.size { return none }
+
+  var watches = Map<Text, Watch>()
+  for at, name in site.detectors { watches[name] = Watch.restore(began, start, heartbeats[at]) }
+  Counter {
+    ..fresh,
+    began,
+    running_since,
+    interrupted,
+    carried: proof_only(tallies),
+    tallies,
+    watches,
+  }
 }
 
 pub fn Counter.detect(edit self, detection: Detection) fails Refusal {
@@ -141,7 +190,7 @@ pub fn Counter.detect(edit self, detection: Detection) fails Refusal {
   claim if succeeds { @accepted == old @accepted + [detection] } else { identical(self, old self) }
   claim @oldest == old @oldest and @site == old @site and identical(@watches, old @watches)
   claim @began == old @began and @running_since == old @running_since
-  claim @interrupted == old @interrupted
+  claim @interrupted == old @interrupted and identical(@carried, old @carried)
 
   // Nothing would notice if an unlisted detector died.
   if not @watches.has(detection.detector) { fail :unknown_detector }
@@ -163,7 +212,7 @@ pub fn Counter.heartbeat(edit self, detector: Str, at: Moment) fails Refusal {
 
   claim @oldest == old @oldest and @site == old @site and @accepted == old @accepted
   claim @began == old @began and @running_since == old @running_since
-  claim @interrupted == old @interrupted
+  claim @interrupted == old @interrupted and identical(@carried, old @carried)
 
   edit watch = @watches.get(detector) else fail :unknown_detector
   watch.hear(at)
@@ -274,6 +323,7 @@ pub spec fn Site.is_usable_at(self, now: Moment) -> Bool {
 pub spec fn Counter.is_new(self, site: Site, now: Moment) -> Bool {
   @site == site
     and is_within(site.origin, @oldest, now)
+    and @carried.size == 0
     and @accepted == []
     and @began == @start
     and @running_since == now
@@ -297,10 +347,8 @@ pub spec fn Counter.is_true_report(self, report: Report) -> Bool {
   has_times = report.start.micros() == start_micros(origin, report.number)
     and report.end.micros() == start_micros(origin, report.number + 1)
 
-  has_total = report.tally().total == total_in(@accepted, origin, report.number)
-  has_counts = every bin: Bin {
-    report.tally().count(bin) == count_in(@accepted, origin, report.number, bin)
-  }
+  has_total = report.tally().total == @total(report.number)
+  has_counts = every bin: Bin { report.tally().count(bin) == @count(report.number, bin) }
 
   has_silences = if report.start < @running_since or @was_interrupted(report.number) {
     report.outcome is :dropout(dropout) and dropout.silent_detectors == @site.detectors
@@ -347,11 +395,21 @@ pub spec fn Counter.has_same_messages(self, other: Counter) -> Bool {
     and @began == other.began
     and @running_since == other.running_since
     and @interrupted == other.interrupted
+    and identical(@carried, other.carried)
     and @accepted == other.accepted
     and every name: Text { @heard(name) == other.heard(name) }
 }
 
-// Every heartbeat that this detector has sent.
+// How many vehicles have been accepted for an interval, before and since the last restart.
+pub spec fn Counter.total(self, number: Int) -> Int {
+  total_of(@carried, number) + total_in(@accepted, @site.origin, number)
+}
+
+pub spec fn Counter.count(self, number: Int, bin: Bin) -> Int {
+  count_of(@carried, number, bin) + count_in(@accepted, @site.origin, number, bin)
+}
+
+// Every heartbeat that this detector has sent, but for those that a save didn't need.
 pub spec fn Counter.heard(self, detector: Str) -> [Moment] {
   if @watches.get(detector) is some(watch) { watch.heard } else { [] }
 }
@@ -369,6 +427,12 @@ spec fn Report.blames(self, detector: Str) -> Bool {
 
 spec fn has_no_repeats(names: [Text]) -> Bool {
   every i in 0..names.size { not names[..i].has(names[i]) }
+}
+
+spec fn total_of(tallies: Map<Int, Tally>, number: Int) -> Int { tallies.get(number)?.total else 0 }
+
+spec fn count_of(tallies: Map<Int, Tally>, number: Int, bin: Bin) -> Int {
+  if tallies.get(number) is some(tally) { tally.count(bin) } else { 0 }
 }
 
 spec fn total_in(detections: [Detection], origin: Moment, number: Int) -> Int {

@@ -103,7 +103,7 @@ pub fn Roller.detect(edit self, detection: Detection) fails Refusal {
   claim if fails { identical(@counter, before) }
   claim @counter.site == before.site and @counter.oldest == before.oldest
   claim @counter.began == before.began and @counter.running_since == before.running_since
-  claim @counter.interrupted == before.interrupted
+  claim @counter.interrupted == before.interrupted and identical(@counter.carried, before.carried)
   claim every name: Text { @counter.heard(name) == before.heard(name) }
   claim identical(@uploaders, old @uploaders)
 
@@ -123,7 +123,7 @@ pub fn Roller.heartbeat(edit self, detector: Str, at: Moment) fails Refusal {
 
   claim @counter.site == before.site and @counter.oldest == before.oldest
   claim @counter.began == before.began and @counter.running_since == before.running_since
-  claim @counter.interrupted == before.interrupted
+  claim @counter.interrupted == before.interrupted and identical(@counter.carried, before.carried)
   claim @counter.accepted == before.accepted and identical(@uploaders, old @uploaders)
 
   @counter.heartbeat(detector, at)
