@@ -60,7 +60,9 @@ pub fn Roller.new(take site: Site, now: Moment, take actions: List<Upload>) -> R
   claim if succeeds { result.uploaders.size == old actions.size }
   claim if succeeds {
     every at, uploader in result.uploaders {
-      uploader.first == result.counter.oldest and identical(uploader.upload, (old actions)[at])
+      uploader.first == result.counter.oldest
+        and identical(uploader.upload, (old actions)[at])
+        and uploader.carried == []
     }
   }
 

@@ -24,7 +24,7 @@ pub data UploadFailure { upload: Text, interval: Int, error: error.Error }
 pub type Uploader {
   pub readonly upload: Upload,
 
-  // The intervals in first..next have had their first attempts.
+  // The intervals in first..next have had their first attempts since this was made or restored.
   pub readonly first: Int,
   pub readonly next: Int,
 
@@ -35,23 +35,65 @@ pub type Uploader {
 
   // The report of each interval in first..next, as it was for its first attempt.
   pub readonly given: ProofOnly<List<Report>> = proof_only([]),
+
+  // The reports of earlier intervals that were waiting when this was restored.
+  pub readonly carried: ProofOnly<List<Report>> = proof_only([]),
 }
   // Each of those intervals is either delivered or waiting, just once.
-  claim @first <= @next
+  claim @first <= @next and is_backlog(@carried, @first)
   claim every number: Int {
     @delivered.count(each => each == number)
         + @waiting.items().count(report => report.number == number)
-      == if @first <= number < @next { 1 } else { 0 }
+      == if @first <= number < @next {
+        1
+      } else {
+        @carried.count(report => report.number == number)
+      }
   }
 
   // A report never changes while it waits.
   claim @given.size == @next - @first
-  claim every report in @waiting.items() { identical(@given.get(report.number - @first), report) }
+  claim every report in @waiting.items() {
+    identical(@given.get(report.number - @first), report)
+      or any kept in @carried { identical(kept, report) }
+  }
+
+// All that an Uploader needs to carry on, apart from its action.
+pub data SavedUploader { waiting: List<Report>, retry_at: Moment? }
 
 pub fn Uploader.new(take upload: Upload, first: Int) -> Uploader {
   claim result.first == first and result.next == first and identical(result.upload, old upload)
+  claim result.carried == []
 
   Uploader { upload, first, next: first }
+}
+
+pub fn Uploader.save(self) -> SavedUploader {
+  SavedUploader { waiting: @waiting.into_list(), retry_at: @retry_at }
+}
+
+// Whether each waiting report is of a different interval before `first`, as it is in any save.
+pub fn SavedUploader.fits_before(self, first: Int) -> Bool {
+  var numbers = Set<Int>()
+  for report in @waiting {
+    if report.number >= first or numbers.has(report.number) { return false }
+    numbers.add(report.number)
+  }
+
+  true
+}
+
+pub fn Uploader.restore(take upload: Upload, first: Int, saved: SavedUploader) -> Uploader {
+  proved require is_backlog(saved.waiting, first)
+
+  Uploader {
+    upload,
+    first,
+    next: first,
+    waiting: Deque.of(saved.waiting),
+    retry_at: saved.retry_at,
+    carried: proof_only(saved.waiting),
+  }
 }
 
 // Makes the first attempt at the next interval, whatever is waiting.
@@ -213,7 +255,14 @@ pub spec fn Uploader.is_retry_due(self, now: Moment) -> Bool {
 }
 
 pub spec fn Uploader.is_same_action(self, other: Uploader) -> Bool {
-  identical(@upload, other.upload) and @first == other.first
+  identical(@upload, other.upload) and @first == other.first and identical(@carried, other.carried)
+}
+
+// Whether these reports are of intervals before `first`, with no interval twice.
+pub spec fn is_backlog(reports: [Report], first: Int) -> Bool {
+  every number: Int {
+    reports.count(report => report.number == number) <= if number < first { 1 } else { 0 }
+  }
 }
 
 // Whether a failure names this action and this report.
