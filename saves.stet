@@ -1,0 +1,32 @@
+// The text that a Roller is saved as: a seal, which shows damage, and then JSON, all on one line.
+
+import codec
+import crc
+import json { Json }
+import ./counters { SavedCounter }
+import ./uploads { SavedUploader }
+
+// `uploaders` is by the name of each one's action, in their order.
+pub data Save { at: Moment, counter: SavedCounter, uploaders: Map<Text, SavedUploader> }
+
+Save is Json { is_saved = true }
+
+const seal_size = 24
+
+pub fn Save.text(self) -> Text {
+  body = json.encode(self)
+  seal_of(body) + body
+}
+
+// Returns none if the text is damaged, or isn't a save.
+pub fn Save.read(text: [u8]) -> Save? {
+  if text.size < seal_size { return none }
+  body = text[seal_size..]
+  if text[..seal_size] != seal_of(body).bytes { return none }
+  json.try_decode<Save>(try body.utf8())
+}
+
+// A CRC-32 shows any change within four bytes, so the two together show any changed character.
+fn seal_of(body: [u8]) -> Text {
+  codec.hex(u64(body.size).be_bytes()) + codec.hex(crc.crc32(0, body).be_bytes())
+}
