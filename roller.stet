@@ -1,12 +1,13 @@
 // Bins vehicle detections into fifteen-minute counts for each lane and class, and uploads each
-// interval as it closes. An interval in which a detector went silent, or that was joined late, is
-// reported as a dropout.
+// interval as it closes. An interval in which a detector went silent, or that was joined late or
+// interrupted by a restart, is reported as a dropout.
 
 pub module
 
 import runs
 import ./counters { Counter }
 import ./intervals
+import ./saves { Save }
 import ./tallies
 import ./uploads { Uploader }
 
@@ -45,6 +46,20 @@ pub data Rollover { closed: List<Report>, failures: List<UploadFailure> }
 
 // A closed interval that an upload action has yet to deliver.
 pub data Pending { upload: Text, report: Report }
+
+// Why a saved text wasn't resumed. The first of these that applies is given.
+pub type ResumeError = damaged | different_site | before_save | missing_upload(Text)
+
+ResumeError is Shown {
+  fn text(self) -> Text {
+    match self {
+      :damaged => "the text isn't a saved roller, or is damaged"
+      :different_site => "the site differs from the one that was saved"
+      :before_save => "the time is before the time of the save"
+      :missing_upload(name) => "the upload action {name} has waiting reports, and was left out"
+    }
+  }
+}
 
 // Upload actions can only be stored and run inside this call, so make and use a Roller in `work`.
 pub fn run<R: Owned, E>(work: scope fn() -> R fails E) -> R fails E { runs.keeping(work) }
@@ -85,6 +100,45 @@ spec fn has_distinct_names(actions: [Upload]) -> Bool {
   every at, upload in actions {
     every earlier in 0..at { actions[earlier].name != upload.name }
   }
+}
+
+// Returns a text to store, for `Roller.resume`. Hand over the messages that had arrived by `now`
+// first, since time down is counted from then.
+pub fn Roller.save(self, now: Moment) -> Text {
+  uploaders = Map.of(@uploaders, uploader => (uploader.upload.name, uploader.save()))
+  Save { at: now, counter: @counter.save(), uploaders }.text()
+}
+
+// Carries on from a text that `save` returned. Actions are matched by name. An open interval is a
+// dropout if the time from the save up to `now` overlaps it or its grace period.
+pub fn Roller.resume(text: [u8], site: Site, now: Moment, actions: [Upload]) -> Roller
+    fails SetupError | ResumeError {
+  // This only checks the site and the names. The origin is a start that's never too early.
+  _ = Roller.new(site, site.origin, actions)
+
+  save = Save.read(text) else fail ResumeError.damaged
+  var counter = Counter.restore(save.counter) else fail ResumeError.damaged
+  if not save.uploaders.all((_, saved) => saved.fits_before(counter.oldest)) {
+    fail ResumeError.damaged
+  }
+
+  if counter.site != site { fail ResumeError.different_site }
+  if now < save.at { fail ResumeError.before_save }
+
+  names = Set.of(actions.map(upload => upload.name))
+  for name, saved in save.uploaders {
+    if not saved.waiting.is_empty() and not names.has(name) {
+      fail ResumeError.missing_upload(name)
+    }
+  }
+
+  counter.add_time_down(save.at, now)
+  uploaders = actions.map(upload => match save.uploaders.get(upload.name) {
+    some(saved) => Uploader.restore(upload, counter.oldest, saved)
+    none => Uploader.new(upload, counter.oldest)
+  })
+
+  Roller { counter, uploaders }
 }
 
 // Adds a vehicle to the interval of its timestamp.
@@ -209,8 +263,7 @@ pub fn Roller.roll(edit self, now: Moment) -> Rollover uses Clock.monotonic, tas
   Rollover { closed, failures }
 }
 
-// Lists the uploads that are waiting for a retry. They're only in memory, so save these before the
-// program ends.
+// Lists the uploads that are waiting for a retry.
 pub fn Roller.pending(self) -> List<Pending> {
   claim result.size == @uploaders.sum(uploader => uploader.waiting.size)
   claim every uploader in @uploaders {

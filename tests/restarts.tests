@@ -1,0 +1,133 @@
+// Checks what a Roller's counts and dropouts are after a save and a resume.
+
+import roller { Detection, Report, Roller, Site, Upload }
+
+pub const site = Site { origin: Moment.epoch(), detectors: ["north", "south"], gap_threshold: 90s }
+
+// The time, in minutes after 8:00.
+pub fn time(minute: Int) -> Moment { Moment.epoch() + 8h + 1m * minute }
+pub fn car(at: Moment) -> Detection { Detection { detector: "north", lane: 1, class: "car", at } }
+
+// A heartbeat from each detector and one car at each whole minute.
+pub fn steady(edit counts: Roller, first: Int, last: Int, detectors: [Text] = site.detectors) {
+  for minute in first..=last {
+    for detector in detectors { counts.heartbeat(detector, time(minute)) }
+    counts.detect(car(time(minute)))
+  }
+}
+
+pub fn describe(report: Report) -> Text {
+  minutes = (report.start - Moment.epoch()) / 1m
+  outcome = match report.outcome {
+    :complete(tally) => "complete with {tally.total}"
+    :dropout(dropout) => {
+      "dropout of {dropout.silent_detectors.join(" and ")} with {dropout.partial.total}"
+    }
+  }
+
+  "{minutes / 60}:{(minutes % 60).zero_pad(2)} {outcome}"
+}
+
+fn working() -> List<Upload> {
+  [Upload { name: "agency", send: _ => {} }]
+}
+
+fn restart(edit counts: Roller, saved_at: Moment, now: Moment, at_site: Site = site) {
+  counts = Roller.resume(counts.save(saved_at), at_site, now, working())
+}
+
+fn close(edit counts: Roller, minute: Int) -> List<Text> {
+  counts.roll(time(minute)).closed.map(describe)
+}
+
+test "a short reboot keeps the counts, and makes its interval a dropout" {
+  (down, first) =
+    each((40s, "8:00 dropout of north and south with 15"), (0s, "8:00 complete with 15"))
+
+  roller.run(() => {
+    var counts = Roller.new(site, time(0), working())
+    steady(edit counts, 0, 7)
+    restart(edit counts, time(7) + 10s, time(7) + 10s + down)
+    steady(edit counts, 8, 30)
+    expect close(edit counts, 30) == [first, "8:15 complete with 15"]
+  })
+}
+
+test "a long stop skips no interval, and a silence across it is measured from the last heartbeat" {
+  (heard_at_nine, last) = each(
+    (site.detectors[..], "9:00 complete with 15"),
+    (site.detectors[1..], "9:00 dropout of north with 15"),
+  )
+
+  roller.run(() => {
+    var counts = Roller.new(site, time(0), working())
+    steady(edit counts, 0, 15)
+    restart(edit counts, time(15), time(60))
+    steady(edit counts, 60, 60, heard_at_nine)
+    steady(edit counts, 61, 75)
+    expect close(edit counts, 75) == [
+      "8:00 complete with 15",
+      "8:15 dropout of north and south with 1",
+      "8:30 dropout of north and south with 0",
+      "8:45 dropout of north and south with 0",
+      last,
+    ]
+  })
+}
+
+test "time down in an interval's grace period makes it a dropout, and after that it doesn't" {
+  (saved_at, report) =
+    each((time(16), "8:00 dropout of north and south with 16"), (time(17), "8:00 complete with 16"))
+
+  patient = Site { ..site, grace: 2m }
+  roller.run(() => {
+    var counts = Roller.new(patient, time(0), working())
+    steady(edit counts, 0, 16)
+    restart(edit counts, saved_at, saved_at + 30s, patient)
+    counts.detect(car(time(14)))
+    expect close(edit counts, 18) == [report]
+  })
+}
+
+test "time down and a late start are remembered through another restart" {
+  is_late = each(false, true)
+  roller.run(() => {
+    var counts = Roller.new(site, if is_late { time(0) + 1s } else { time(0) }, working())
+    steady(edit counts, 0, 5)
+    if not is_late { restart(edit counts, time(5) + 10s, time(5) + 20s) }
+    steady(edit counts, 6, 20)
+    restart(edit counts, time(20), time(20))
+    steady(edit counts, 21, 30)
+    expect close(edit counts, 30)
+      == ["8:00 dropout of north and south with 15", "8:15 complete with 15"]
+  })
+}
+
+test "a silence from before the save is still flagged, and a future car still counted" {
+  roller.run(() => {
+    var counts = Roller.new(site, time(0), working())
+    steady(edit counts, 0, 2)
+    steady(edit counts, 3, 5, ["south"])
+    steady(edit counts, 6, 10)
+    counts.detect(car(time(20)))
+    restart(edit counts, time(10), time(10))
+    steady(edit counts, 11, 30)
+    expect close(edit counts, 30) == ["8:00 dropout of north with 15", "8:15 complete with 16"]
+  })
+}
+
+test "the text doesn't grow over thirty days, with or without a reboot every hour" {
+  reboots = each(false, true)
+  roller.run(() => {
+    var counts = Roller.new(site, time(0), working()), first_size = 0
+    last = 30 * 24 * 60
+    for minute in 0..=last {
+      steady(edit counts, minute, minute)
+      _ = counts.roll(time(minute))
+      if minute == 60 { first_size = counts.save(time(minute)).size }
+      if reboots and minute % 60 == 7 { restart(edit counts, time(minute), time(minute) + 40s) }
+    }
+
+    expect counts.save(time(last)).size < 2 * first_size
+  })
+}
