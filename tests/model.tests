@@ -10,6 +10,7 @@ type Minute = Int where -25 <= it <= 50
 type LateStart = Int where first_start < it < first_start + 15
 type Threshold = Int where 1 <= it <= 20
 type Grace = Int where 0 <= it <= 20
+type TimeDown = Int where 1 <= it <= 35
 type Detector = north | south
 type Lane = Int where 1 <= it <= 2
 type Class = car | truck
@@ -17,14 +18,22 @@ type Class = car | truck
 data Vehicle { detector: Detector, lane: Lane, class: Class, minute: Minute }
 
 // Single heartbeats alone would seldom make a complete interval, so `steady` sends a run of them.
-type Step = detect(Vehicle) | beat(Detector, Minute) | steady(Minute, Minute) | roll(Minute)
+// `restart` saves at a minute, and resumes after some time down, or at once.
+type Step =
+  | detect(Vehicle)
+  | beat(Detector, Minute)
+  | steady(Minute, Minute)
+  | roll(Minute)
+  | restart(Minute, TimeDown?)
 
 type Model {
   threshold: Int,
+  grace: Int,
   started: Int,
   open_from: Int = first_start,
   vehicles: List<Vehicle> = [],
   beats: List<(Detector, Int)> = [],
+  minutes_down: List<Int> = [],
 }
 
 fn Model.was_silent(self, detector: Detector) -> Bool {
@@ -38,8 +47,10 @@ fn Model.was_silent(self, detector: Detector) -> Bool {
 
 fn Model.close(edit self, outcome: Outcome) {
   is_late = @started > @open_from
-  silent =
-    Detector.all.filter(detector => is_late or @was_silent(detector)).map(detector => detector.name)
+  was_down = @minutes_down.any(minute => @open_from <= minute < @open_from + 15 + @grace)
+  silent = Detector.all
+    .filter(detector => is_late or was_down or @was_silent(detector))
+    .map(detector => detector.name)
 
   tally = match outcome {
     :complete(counted) => {
@@ -93,7 +104,7 @@ test "a Roller agrees with the model" (
   }
 
   roller.run(() => {
-    var counts = Roller.new(site, time(started), []), model = Model { threshold, started }
+    var counts = Roller.new(site, time(started), []), model = Model { threshold, grace, started }
     for step in steps + [:roll(50)] {
       match step {
         :detect(vehicle) => {
@@ -115,6 +126,11 @@ test "a Roller agrees with the model" (
         :beat(detector, minute) => beat(edit counts, edit model, detector, minute)
         :steady(first, last) => for minute in first..=last {
           for detector in Detector.all { beat(edit counts, edit model, detector, minute) }
+        }
+        :restart(saved_at, time_down) => {
+          resumed_at = saved_at + (time_down else 0)
+          counts = Roller.resume(counts.save(time(saved_at)), site, time(resumed_at), [])
+          for minute in saved_at..resumed_at { model.minutes_down.push(minute) }
         }
         :roll(minute) => {
           for report in counts.roll(time(minute)).closed {

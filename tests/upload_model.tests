@@ -8,6 +8,7 @@ import tasks
 
 const origin = Moment.epoch()
 const first_minute = -30
+const site = Site { origin, detectors: ["north"], gap_threshold: 14m }
 
 type Action = city | county | state
 type Delay = Int where 1 <= it <= 20
@@ -16,6 +17,9 @@ type Jump = Int where -5 <= it <= 50
 type Remainder = Int where 0 <= it <= 2
 
 data Settings { delay: Delay, batch: Batch }
+
+// After a restart, one action comes last and has new settings.
+data Restart { minutes_down: Delay?, moved: Action, settings: Settings }
 
 // The ways in which an attempt can go wrong, and the error that `roll` should return for each.
 table Fault        | error: Str {
@@ -28,7 +32,7 @@ table Fault        | error: Str {
 
 // An action can go wrong for every interval, or for every third one.
 type Health = up | down(Fault) | rejects(Remainder, Fault)
-type Step = roll(Jump) | traffic | set_one(Action, Health) | set_all(Health)
+type Step = roll(Jump) | traffic | set_one(Action, Health) | set_all(Health) | restart(Restart)
 type Steps = List<Step> where it.size <= 24
 
 data Attempt { action: Action, report: Report, fault: Fault? }
@@ -132,13 +136,40 @@ fn roll(edit counts: Roller, edit queues: List<Queue>, minute: Int) -> List<Repo
   rollover.closed
 }
 
+fn uploads_for(queues: [Queue]) -> List<Upload> {
+  queues.map(queue => upload(queue.action, queue.settings))
+}
+
+// Saves and resumes the Roller, and returns the minute at which it resumed.
+fn restart(edit counts: Roller, edit queues: List<Queue>, minute: Int, change: Restart) -> Int {
+  resumed = minute + (change.minutes_down else 0)
+  now = origin + 1m * resumed
+  earlier = Agency.attempts.size
+  var text = counts.save(origin + 1m * minute)
+  at = queues.find_where(queue => queue.action == change.moved) else panic("each has a queue")
+  moved = queues.remove(at)
+
+  // If it can be left out, it is, and then comes back as a new action.
+  if moved.reports.is_empty() {
+    text = Roller.resume(text, site, now, uploads_for(queues)).save(now)
+  } else {
+    expect Roller.resume(text, site, now, uploads_for(queues)) fails :missing_upload(
+      moved.action.name
+    )
+  }
+
+  queues.push(Queue { ..moved, settings: change.settings })
+  counts = Roller.resume(text, site, now, uploads_for(queues))
+  expect Agency.attempts.size == earlier
+  resumed
+}
+
 test "uploads agree with the model, and each is stored once in the end" (
   settings: [Settings; 3],
   steps: Steps,
 ) {
   sim.allow_panics(1000)
   roller.run(() => {
-    site = Site { origin, detectors: ["north"], gap_threshold: 14m }
     uploads = Action.all.map(action => upload(action, settings[Int(action)]))
     var counts = Roller.new(site, origin + 1m * first_minute, uploads)
     var queues = Action.all.map(action => Queue { action, settings: settings[Int(action)] })
@@ -157,6 +188,10 @@ test "uploads agree with the model, and each is stored once in the end" (
         }
         :set_one(action, health) => Agency.health[Int(action)] = health
         :set_all(health) => Agency.health = [health, health, health]
+        :restart(change) => {
+          minute = restart(edit counts, edit queues, minute, change)
+          latest = max(latest, minute)
+        }
       }
     }
 
