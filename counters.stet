@@ -4,7 +4,7 @@ import json { Json }
 import time
 import ./intervals { interval_length, interval_of, is_within, start_micros }
 import ./tallies { Bin, Tally }
-import ./watches { Watch, was_overdue }
+import ./watches { Watch, is_enough, was_overdue }
 
 pub data Site {
   // Any time at which an interval starts. It may be in the past or the future.
@@ -152,6 +152,8 @@ pub fn Counter.new(take site: Site, now: Moment) -> Counter fails SetupError {
 }
 
 pub fn Counter.save(self) -> SavedCounter {
+  claim result.fits() and @is_saved_as(result)
+
   SavedCounter {
     site: @site,
     start: @start,
@@ -165,6 +167,9 @@ pub fn Counter.save(self) -> SavedCounter {
 
 // Returns none if the parts don't fit together, as they do in whatever `save` returns.
 pub fn Counter.restore(take saved: SavedCounter) -> Counter? {
+  claim (result is not none) == (old saved).fits()
+  claim if result is some(counter) { counter.is_restored_from(old saved) }
+
   SavedCounter { site, start, began, running_since, interrupted, tallies, heartbeats } = take saved
   fresh = Counter.new(site, start) catch _ { return none }
   if fresh.start != start or began > start or heartbeats.size != site.detectors.size { return none }
@@ -220,6 +225,14 @@ pub fn Counter.heartbeat(edit self, detector: Str, at: Moment) fails Refusal {
 
 // Records that nothing was listening from `stopped` up to, but not including, `resumed`.
 pub fn Counter.add_time_down(edit self, stopped: Moment, resumed: Moment) {
+  claim identical(self, Counter { ..old self, interrupted: @interrupted })
+  claim every number: Int {
+    if number >= @oldest {
+      @was_interrupted(number)
+        == ((old self).was_interrupted(number) or @site.is_overlapped(number, stopped, resumed))
+    }
+  }
+
   if resumed <= stopped { return }
   first = max(@oldest, interval_of(@site.origin, stopped - @site.grace))
   last = interval_of(@site.origin, resumed - 1us)
@@ -309,6 +322,44 @@ fn check_all(
   }
 
   silent
+}
+
+// Whether any time from `stopped` up to `resumed` is in an interval or its grace period.
+pub spec fn Site.is_overlapped(self, number: Int, stopped: Moment, resumed: Moment) -> Bool {
+  max(stopped.micros(), start_micros(@origin, number))
+    < min(resumed.micros(), start_micros(@origin, number + 1) + @grace.micros())
+}
+
+// Whether a Counter could have saved this.
+pub spec fn SavedCounter.fits(self) -> Bool {
+  @site.is_usable_at(@start)
+    and @start.micros() == start_micros(@site.origin, interval_of(@site.origin, @start))
+    and @began <= @start
+    and @heartbeats.size == @site.detectors.size
+}
+
+// Whether a save has all that this Counter knows of its open intervals.
+pub spec fn Counter.is_saved_as(self, saved: SavedCounter) -> Bool {
+  saved.site == @site
+    and saved.start == @start
+    and saved.began == @began
+    and saved.running_since == @running_since
+    and saved.tallies == @tallies
+    and saved.interrupted == @interrupted.filter(span => span.last >= @oldest)
+    and saved.heartbeats.size == @site.detectors.size
+    and every at, name in @site.detectors { is_enough(saved.heartbeats[at], @heard(name), @start) }
+}
+
+pub spec fn Counter.is_restored_from(self, saved: SavedCounter) -> Bool {
+  @site == saved.site
+    and @start == saved.start
+    and @began == saved.began
+    and @running_since == saved.running_since
+    and @carried == saved.tallies
+    and @accepted == []
+    and @interrupted == saved.interrupted
+    and saved.heartbeats.size == @site.detectors.size
+    and every at, name in @site.detectors { @heard(name) == saved.heartbeats[at] }
 }
 
 // Whether counting can start at this site and time.

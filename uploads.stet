@@ -69,13 +69,25 @@ pub fn Uploader.new(take upload: Upload, first: Int) -> Uploader {
 }
 
 pub fn Uploader.save(self) -> SavedUploader {
+  claim @is_saved_as(result) and is_backlog(result.waiting, @next)
+
   SavedUploader { waiting: @waiting.into_list(), retry_at: @retry_at }
 }
 
 // Whether each waiting report is of a different interval before `first`, as it is in any save.
 pub fn SavedUploader.fits_before(self, first: Int) -> Bool {
+  claim result == is_backlog(@waiting, first)
+
   var numbers = Set<Int>()
-  for report in @waiting {
+  for at, report in @waiting {
+    invariant is_backlog(@waiting[..at], first)
+    invariant every number: Int {
+      numbers.has(number) == (@waiting[..at].count(each => each.number == number) > 0)
+    }
+
+    prove @waiting.count(each => each.number == report.number)
+      > @waiting[..at].count(each => each.number == report.number)
+
     if report.number >= first or numbers.has(report.number) { return false }
     numbers.add(report.number)
   }
@@ -85,6 +97,9 @@ pub fn SavedUploader.fits_before(self, first: Int) -> Bool {
 
 pub fn Uploader.restore(take upload: Upload, first: Int, saved: SavedUploader) -> Uploader {
   proved require is_backlog(saved.waiting, first)
+
+  claim result.first == first and result.next == first and identical(result.upload, old upload)
+  claim result.is_saved_as(saved) and identical(result.carried, saved.waiting)
 
   Uploader {
     upload,
@@ -256,6 +271,11 @@ pub spec fn Uploader.is_retry_due(self, now: Moment) -> Bool {
 
 pub spec fn Uploader.is_same_action(self, other: Uploader) -> Bool {
   identical(@upload, other.upload) and @first == other.first and identical(@carried, other.carried)
+}
+
+// Whether a save has just these waiting reports, in order, and this planned retry.
+pub spec fn Uploader.is_saved_as(self, saved: SavedUploader) -> Bool {
+  identical(@waiting.items(), saved.waiting) and @retry_at == saved.retry_at
 }
 
 // Whether these reports are of intervals before `first`, with no interval twice.

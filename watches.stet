@@ -39,6 +39,8 @@ pub fn Watch.restore(began: Moment, checked_until: Moment, heartbeats: [Moment])
 
 // The heartbeats that a later check may need, in no order.
 pub fn Watch.recent_heartbeats(self) -> List<Moment> {
+  claim is_enough(result, @heard, @checked_until)
+
   var heartbeats = copy @unchecked.unordered()
   if @last_heard is some(last) { heartbeats.push(last) }
   heartbeats
@@ -98,4 +100,28 @@ pub spec fn was_overdue(
   any at: Moment {
     start < at <= end and is_overdue(heard, began, threshold, at)
   }
+}
+
+// Whether `kept` has only real heartbeats, and lacks none but those that a later one, up to
+// `since`, has replaced.
+pub spec fn is_enough(kept: [Moment], heard: [Moment], since: Moment) -> Bool {
+  (every beat in kept { heard.has(beat) }) and every beat in heard {
+    kept.has(beat) or any later in kept { beat < later <= since }
+  }
+}
+
+// The heartbeats that a save leaves out never change a later check, whatever is heard next.
+pub proof fn silences_are_kept(
+  kept: [Moment],
+  heard: [Moment],
+  next: [Moment],
+  began: Moment,
+  threshold: Duration,
+  since: Moment,
+  at: Moment,
+) {
+  require is_enough(kept, heard, since) and at > since
+
+  claim is_overdue(kept + next, began, threshold, at)
+    == is_overdue(heard + next, began, threshold, at)
 }
