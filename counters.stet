@@ -168,7 +168,9 @@ pub fn Counter.save(self) -> SavedCounter {
 // Returns none if the parts don't fit together, as they do in whatever `save` returns.
 pub fn Counter.restore(take saved: SavedCounter) -> Counter? {
   claim (result is not none) == (old saved).fits()
-  claim if result is some(counter) { counter.is_restored_from(old saved) }
+  claim if result is some(counter) {
+    counter.is_restored_from(old saved) and counter.interrupted == old saved.interrupted
+  }
 
   SavedCounter { site, start, began, running_since, interrupted, tallies, heartbeats } = take saved
   fresh = Counter.new(site, start) catch _ { return none }
@@ -357,9 +359,23 @@ pub spec fn Counter.is_restored_from(self, saved: SavedCounter) -> Bool {
     and @running_since == saved.running_since
     and @carried == saved.tallies
     and @accepted == []
-    and @interrupted == saved.interrupted
     and saved.heartbeats.size == @site.detectors.size
     and every at, name in @site.detectors { @heard(name) == saved.heartbeats[at] }
+}
+
+// Whether this was restored from a save, and has the time down since then as well.
+pub spec fn Counter.is_resumed_from(
+  self,
+  saved: SavedCounter,
+  stopped: Moment,
+  resumed: Moment,
+) -> Bool {
+  @is_restored_from(saved) and every number: Int {
+    if number >= @oldest {
+      @was_interrupted(number)
+        == (is_in_any(saved.interrupted, number) or @site.is_overlapped(number, stopped, resumed))
+    }
+  }
 }
 
 // Whether counting can start at this site and time.
@@ -388,8 +404,10 @@ pub spec fn Counter.is_due(self, number: Int, now: Moment) -> Bool {
 }
 
 // Whether an interval is recorded as having been overlapped by time down.
-pub spec fn Counter.was_interrupted(self, number: Int) -> Bool {
-  any span in @interrupted { span.first <= number <= span.last }
+pub spec fn Counter.was_interrupted(self, number: Int) -> Bool { is_in_any(@interrupted, number) }
+
+spec fn is_in_any(spans: [Span], number: Int) -> Bool {
+  any span in spans { span.first <= number <= span.last }
 }
 
 // Whether a report has the right times, counts and silent detectors, for all the messages so far.

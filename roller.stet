@@ -4,6 +4,7 @@
 
 pub module
 
+import json
 import runs
 import ./counters { Counter }
 import ./intervals
@@ -105,14 +106,59 @@ spec fn has_distinct_names(actions: [Upload]) -> Bool {
 // Returns a text to store, for `Roller.resume`. Hand over the messages that had arrived by `now`
 // first, since time down is counted from then.
 pub fn Roller.save(self, now: Moment) -> Text {
+  claim Save.read(result) is some(back) and back.at == now and back.fits() and @is_saved_as(back)
+
   uploaders = Map.of(@uploaders, uploader => (uploader.upload.name, uploader.save()))
-  Save { at: now, counter: @counter.save(), uploaders }.text()
+  save = Save { at: now, counter: @counter.save(), uploaders }
+  prove save.fits()
+  prove @is_saved_as(save)
+  text = save.text()
+  proof copies_are_saves(self, save, Save.read(text))
+  text
+}
+
+proof fn copies_are_saves(roller: Roller, save: Save, read_back: Save?) {
+  require json.is_copy(read_back, save) and save.fits() and roller.is_saved_as(save)
+
+  claim read_back is some(back) and back.at == save.at and back.fits() and roller.is_saved_as(back)
+
+  back = read_back else return
+  prove back.at == save.at
+  prove back.counter.fits()
+  prove back.counter.tallies == save.counter.tallies
+  prove roller.counter.is_saved_as(back.counter)
+  prove every name: Text { back.uploaders.has(name) == save.uploaders.has(name) }
+  prove every name, saved in back.uploaders { saved.retry_at == save.uploaders[name].retry_at }
+  prove every name, saved in back.uploaders {
+    saved.waiting.map(report => report.number)
+      == save.uploaders[name].waiting.map(report => report.number)
+  }
+
+  prove every name, saved in back.uploaders { saved.waiting == save.uploaders[name].waiting }
+  prove back.fits()
 }
 
 // Carries on from a text that `save` returned. Actions are matched by name. An open interval is a
 // dropout if the time from the save up to `now` overlaps it or its grace period.
 pub fn Roller.resume(text: [u8], site: Site, now: Moment, actions: [Upload]) -> Roller
     fails SetupError | ResumeError {
+  claim never panics
+  claim if not (site.is_usable_at(site.origin) and has_distinct_names(actions)) {
+    fails SetupError(_)
+  } else if Save.read(text) is some(save) and save.fits() {
+    if save.counter.site != site {
+      fails ResumeError.different_site
+    } else if now < save.at {
+      fails ResumeError.before_save
+    } else if any name: Text { is_left_out(name, save, actions) } {
+      fails ResumeError.missing_upload(name) and is_left_out(name, save, actions)
+    } else {
+      succeeds and result.is_resumed_from(save, now, actions)
+    }
+  } else {
+    fails ResumeError.damaged
+  }
+
   // This only checks the site and the names. The origin is a start that's never too early.
   _ = Roller.new(site, site.origin, actions)
 
@@ -139,6 +185,37 @@ pub fn Roller.resume(text: [u8], site: Site, now: Moment, actions: [Upload]) -> 
   })
 
   Roller { counter, uploaders }
+}
+
+spec fn Roller.is_saved_as(self, save: Save) -> Bool {
+  @counter.is_saved_as(save.counter)
+    and (every name, _ in save.uploaders {
+      any uploader in @uploaders { uploader.upload.name == name }
+    })
+    and every uploader in @uploaders {
+      save.uploaders.get(uploader.upload.name) is some(saved) and uploader.is_saved_as(saved)
+    }
+}
+
+// Whether the saved action with this name has waiting reports, and isn't one of these.
+spec fn is_left_out(name: Text, save: Save, actions: [Upload]) -> Bool {
+  save.uploaders.get(name) is some(saved)
+    and saved.waiting.size > 0
+    and every upload in actions { upload.name != name }
+}
+
+spec fn Roller.is_resumed_from(self, save: Save, now: Moment, actions: [Upload]) -> Bool {
+  @counter.is_resumed_from(save.counter, save.at, now)
+    and @uploaders.size == actions.size
+    and every at, uploader in @uploaders {
+      identical(uploader.upload, actions[at])
+        and uploader.first == @counter.oldest
+        and if save.uploaders.get(actions[at].name) is some(saved) {
+          uploader.is_saved_as(saved)
+        } else {
+          uploader.waiting.size == 0
+        }
+    }
 }
 
 // Adds a vehicle to the interval of its timestamp.

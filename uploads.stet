@@ -275,7 +275,7 @@ pub spec fn Uploader.is_same_action(self, other: Uploader) -> Bool {
 
 // Whether a save has just these waiting reports, in order, and this planned retry.
 pub spec fn Uploader.is_saved_as(self, saved: SavedUploader) -> Bool {
-  identical(@waiting.items(), saved.waiting) and @retry_at == saved.retry_at
+  @waiting.items() == saved.waiting and @retry_at == saved.retry_at
 }
 
 // Whether these reports are of intervals before `first`, with no interval twice.
