@@ -357,7 +357,7 @@ pub spec fn Counter.is_restored_from(self, saved: SavedCounter) -> Bool {
     and @start == saved.start
     and @began == saved.began
     and @running_since == saved.running_since
-    and @carried == saved.tallies
+    and identical(@carried, saved.tallies)
     and @accepted == []
     and saved.heartbeats.size == @site.detectors.size
     and every at, name in @site.detectors { @heard(name) == saved.heartbeats[at] }
@@ -375,6 +375,69 @@ pub spec fn Counter.is_resumed_from(
       @was_interrupted(number)
         == (is_in_any(saved.interrupted, number) or @site.is_overlapped(number, stopped, resumed))
     }
+  }
+}
+
+// Whether this knows what another Counter did of its open intervals, and of this time down too.
+pub spec fn Counter.carries_on_from(
+  self,
+  before: Counter,
+  stopped: Moment,
+  resumed: Moment,
+) -> Bool {
+  has_times = @site == before.site
+    and @oldest == before.oldest
+    and @began == before.began
+    and @running_since == before.running_since
+
+  has_totals = every number: Int { number < @oldest or @total(number) == before.total(number) }
+  has_counts = every number: Int, bin: Bin {
+    number < @oldest or @count(number, bin) == before.count(number, bin)
+  }
+
+  has_heartbeats = every name in @site.detectors {
+    is_enough(@heard(name), before.heard(name), @start)
+  }
+
+  has_time_down = every number: Int {
+    number < @oldest
+      or @was_interrupted(number)
+        == (before.was_interrupted(number) or @site.is_overlapped(number, stopped, resumed))
+  }
+
+  has_times and has_totals and has_counts and has_heartbeats and has_time_down
+}
+
+pub proof fn resumes_carry_on(
+  before: Counter,
+  saved: SavedCounter,
+  after: Counter,
+  stopped: Moment,
+  resumed: Moment,
+) {
+  require before.is_saved_as(saved) and after.is_resumed_from(saved, stopped, resumed)
+
+  claim after.carries_on_from(before, stopped, resumed)
+
+  prove after.oldest == before.oldest
+  prove every number: Int {
+    total_of(saved.tallies, number) == total_of(before.tallies, number)
+  }
+
+  prove every number: Int {
+    total_of(saved.tallies, number) == total_of(after.carried, number)
+  }
+
+  prove every number: Int, bin: Bin {
+    count_of(saved.tallies, number, bin) == count_of(before.tallies, number, bin)
+  }
+
+  prove every number: Int, bin: Bin {
+    count_of(saved.tallies, number, bin) == count_of(after.carried, number, bin)
+  }
+
+  prove every number: Int {
+    number < before.oldest or is_in_any(saved.interrupted, number) == before.was_interrupted(number)
   }
 }
 

@@ -4,6 +4,8 @@
 
 pub module
 
+part restart_proofs
+
 import json
 import runs
 import ./counters { Counter }
@@ -117,27 +119,6 @@ pub fn Roller.save(self, now: Moment) -> Text {
   text
 }
 
-proof fn copies_are_saves(roller: Roller, save: Save, read_back: Save?) {
-  require json.is_copy(read_back, save) and save.fits() and roller.is_saved_as(save)
-
-  claim read_back is some(back) and back.at == save.at and back.fits() and roller.is_saved_as(back)
-
-  back = read_back else return
-  prove back.at == save.at
-  prove back.counter.fits()
-  prove back.counter.tallies == save.counter.tallies
-  prove roller.counter.is_saved_as(back.counter)
-  prove every name: Text { back.uploaders.has(name) == save.uploaders.has(name) }
-  prove every name, saved in back.uploaders { saved.retry_at == save.uploaders[name].retry_at }
-  prove every name, saved in back.uploaders {
-    saved.waiting.map(report => report.number)
-      == save.uploaders[name].waiting.map(report => report.number)
-  }
-
-  prove every name, saved in back.uploaders { saved.waiting == save.uploaders[name].waiting }
-  prove back.fits()
-}
-
 // Carries on from a text that `save` returned. Actions are matched by name. An open interval is a
 // dropout if the time from the save up to `now` overlaps it or its grace period.
 pub fn Roller.resume(text: [u8], site: Site, now: Moment, actions: [Upload]) -> Roller
@@ -185,37 +166,6 @@ pub fn Roller.resume(text: [u8], site: Site, now: Moment, actions: [Upload]) -> 
   })
 
   Roller { counter, uploaders }
-}
-
-spec fn Roller.is_saved_as(self, save: Save) -> Bool {
-  @counter.is_saved_as(save.counter)
-    and (every name, _ in save.uploaders {
-      any uploader in @uploaders { uploader.upload.name == name }
-    })
-    and every uploader in @uploaders {
-      save.uploaders.get(uploader.upload.name) is some(saved) and uploader.is_saved_as(saved)
-    }
-}
-
-// Whether the saved action with this name has waiting reports, and isn't one of these.
-spec fn is_left_out(name: Text, save: Save, actions: [Upload]) -> Bool {
-  save.uploaders.get(name) is some(saved)
-    and saved.waiting.size > 0
-    and every upload in actions { upload.name != name }
-}
-
-spec fn Roller.is_resumed_from(self, save: Save, now: Moment, actions: [Upload]) -> Bool {
-  @counter.is_resumed_from(save.counter, save.at, now)
-    and @uploaders.size == actions.size
-    and every at, uploader in @uploaders {
-      identical(uploader.upload, actions[at])
-        and uploader.first == @counter.oldest
-        and if save.uploaders.get(actions[at].name) is some(saved) {
-          uploader.is_saved_as(saved)
-        } else {
-          uploader.waiting.size == 0
-        }
-    }
 }
 
 // Adds a vehicle to the interval of its timestamp.

@@ -99,7 +99,7 @@ pub fn Uploader.restore(take upload: Upload, first: Int, saved: SavedUploader) -
   proved require is_backlog(saved.waiting, first)
 
   claim result.first == first and result.next == first and identical(result.upload, old upload)
-  claim result.is_saved_as(saved) and identical(result.carried, saved.waiting)
+  claim result.is_restored_from(saved)
 
   Uploader {
     upload,
@@ -276,6 +276,19 @@ pub spec fn Uploader.is_same_action(self, other: Uploader) -> Bool {
 // Whether a save has just these waiting reports, in order, and this planned retry.
 pub spec fn Uploader.is_saved_as(self, saved: SavedUploader) -> Bool {
   @waiting.items() == saved.waiting and @retry_at == saved.retry_at
+}
+
+pub spec fn Uploader.is_restored_from(self, saved: SavedUploader) -> Bool {
+  identical(@waiting.items(), saved.waiting)
+    and identical(@carried, saved.waiting)
+    and @retry_at == saved.retry_at
+}
+
+// Whether this has the name, the waiting reports and the planned retry that another had.
+pub spec fn Uploader.carries_on_from(self, before: Uploader) -> Bool {
+  @upload.name == before.upload.name
+    and @waiting.items() == before.waiting.items()
+    and @retry_at == before.retry_at
 }
 
 // Whether these reports are of intervals before `first`, with no interval twice.

@@ -1,0 +1,121 @@
+// What's proved of saving a Roller and resuming it. No program runs any of this.
+
+part of roller
+
+// This is here for its claims, which say what a save and a resume do together.
+internal fn Roller.restarted(self, stopped: Moment, now: Moment, actions: [Upload]) -> Roller
+    fails SetupError | ResumeError {
+  spec has_every_debtor = every uploader in @uploaders {
+    uploader.waiting.size == 0 or any upload in actions { upload.name == uploader.upload.name }
+  }
+
+  claim succeeds == (stopped <= now and has_distinct_names(actions) and has_every_debtor)
+
+  // No vehicle is lost or counted twice, and no silence or time down is forgotten.
+  claim if succeeds { result.counter.carries_on_from(@counter, stopped, now) }
+
+  // Every report that was waiting is still waiting, unchanged, for the same action and retry.
+  claim if succeeds {
+    every before in @uploaders {
+      before.waiting.size == 0 or any after in result.uploaders { after.carries_on_from(before) }
+    }
+  }
+
+  // No other report is waiting, so none that was delivered is sent again.
+  claim if succeeds {
+    every after in result.uploaders {
+      after.waiting.size == 0 or any before in @uploaders { after.carries_on_from(before) }
+    }
+  }
+
+  text = @save(stopped)
+  resumed = Roller.resume(text, @counter.site, now, actions)
+  proof resumes_carry_on(self, Save.read(text), resumed, now, actions)
+  resumed
+}
+
+proof fn resumes_carry_on(
+  before: Roller,
+  read_back: Save?,
+  after: Roller,
+  now: Moment,
+  actions: [Upload],
+) {
+  require read_back is some(save)
+    and before.is_saved_as(save)
+    and after.is_resumed_from(save, now, actions)
+  require read_back is some(save) and every name: Text { not is_left_out(name, save, actions) }
+
+  claim read_back is some(save) and after.counter.carries_on_from(before.counter, save.at, now)
+  claim every earlier in before.uploaders {
+    earlier.waiting.size == 0 or any later in after.uploaders { later.carries_on_from(earlier) }
+  }
+
+  claim every later in after.uploaders {
+    later.waiting.size == 0 or any earlier in before.uploaders { later.carries_on_from(earlier) }
+  }
+
+  save = read_back else return
+  counters.resumes_carry_on(before.counter, save.counter, after.counter, save.at, now)
+  prove every earlier in before.uploaders {
+    every later in after.uploaders {
+      if later.upload.name == earlier.upload.name { later.carries_on_from(earlier) }
+    }
+  }
+
+  prove every earlier in before.uploaders { not is_left_out(earlier.upload.name, save, actions) }
+  prove every at, upload in actions { after.uploaders[at].upload.name == upload.name }
+}
+
+spec fn Roller.is_saved_as(self, save: Save) -> Bool {
+  @counter.is_saved_as(save.counter)
+    and (every name, _ in save.uploaders {
+      any uploader in @uploaders { uploader.upload.name == name }
+    })
+    and every uploader in @uploaders {
+      save.uploaders.get(uploader.upload.name) is some(saved) and uploader.is_saved_as(saved)
+    }
+}
+
+// Whether the saved action with this name has waiting reports, and isn't one of these.
+spec fn is_left_out(name: Text, save: Save, actions: [Upload]) -> Bool {
+  save.uploaders.get(name) is some(saved)
+    and saved.waiting.size > 0
+    and every upload in actions { upload.name != name }
+}
+
+spec fn Roller.is_resumed_from(self, save: Save, now: Moment, actions: [Upload]) -> Bool {
+  @counter.is_resumed_from(save.counter, save.at, now)
+    and @uploaders.size == actions.size
+    and every at, uploader in @uploaders {
+      identical(uploader.upload, actions[at])
+        and uploader.first == @counter.oldest
+        and if save.uploaders.get(actions[at].name) is some(saved) {
+          uploader.is_restored_from(saved)
+        } else {
+          uploader.waiting.size == 0
+        }
+    }
+}
+
+// JSON reads back as a copy, which is as good as the original.
+proof fn copies_are_saves(roller: Roller, save: Save, read_back: Save?) {
+  require json.is_copy(read_back, save) and save.fits() and roller.is_saved_as(save)
+
+  claim read_back is some(back) and back.at == save.at and back.fits() and roller.is_saved_as(back)
+
+  back = read_back else return
+  prove back.at == save.at
+  prove back.counter.fits()
+  prove back.counter.tallies == save.counter.tallies
+  prove roller.counter.is_saved_as(back.counter)
+  prove every name: Text { back.uploaders.has(name) == save.uploaders.has(name) }
+  prove every name, saved in back.uploaders { saved.retry_at == save.uploaders[name].retry_at }
+  prove every name, saved in back.uploaders {
+    saved.waiting.map(report => report.number)
+      == save.uploaders[name].waiting.map(report => report.number)
+  }
+
+  prove every name, saved in back.uploaders { saved.waiting == save.uploaders[name].waiting }
+  prove back.fits()
+}
