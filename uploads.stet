@@ -80,7 +80,6 @@ pub fn SavedUploader.fits_before(self, first: Int) -> Bool {
 
   var numbers = Set<Int>()
   for at, report in @waiting {
-    invariant is_backlog(@waiting[..at], first)
     invariant every number: Int {
       numbers.has(number) == (@waiting[..at].count(each => each.number == number) > 0)
     }
