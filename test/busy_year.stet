@@ -1,5 +1,6 @@
 // Replays a year at a busy site, with ten million vehicles and a receiver that's always down. The
 // messages all arrive before the first roll, newest first, which keeps the most in memory.
+// It's saved and resumed while the whole year is open, and again while all of it is waiting.
 
 import error
 import roller { Detection, Roller, Site, Upload }
@@ -27,7 +28,10 @@ fn main() -> u8 {
       }
     }
 
-    closed = counts.roll(origin + 1s * seconds_in_year).closed
+    end = origin + 1s * seconds_in_year
+    counts = Roller.resume(counts.save(end), site, end, [down])
+    closed = counts.roll(end).closed
+    counts = Roller.resume(counts.save(end), site, end, [down])
     closed.size == 365 * 96
       and counts.pending().size == closed.size
       and closed.all(report => report.outcome is :complete(tally) and tally.total == 300)
