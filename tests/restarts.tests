@@ -1,5 +1,7 @@
 // Checks what a Roller's counts and dropouts are after a save and a resume.
 
+import error
+import json
 import roller { Detection, Report, Roller, Site, Upload }
 
 pub const site = Site { origin: Moment.epoch(), detectors: ["north", "south"], gap_threshold: 90s }
@@ -129,5 +131,49 @@ test "the text doesn't grow over thirty days, with or without a reboot every hou
     }
 
     expect counts.save(time(last)).size < 2 * first_size
+  })
+}
+
+type Minute = Int where -5 <= it <= 50
+type Lane = Int where 1 <= it <= 3
+type Step = detect(Minute, Lane) | beat(Minute) | steady(Minute, Minute) | roll(Minute)
+
+// Returns all that a caller can see of a step.
+fn take_step(edit counts: Roller, step: Step) -> Text {
+  match step {
+    :detect(minute, lane) => counts.detect(Detection { ..car(time(minute)), lane }) catch e {
+      return "{e}"
+    }
+    :beat(minute) => counts.heartbeat("north", time(minute))
+    :steady(first, last) => for minute in first..=last {
+      for detector in site.detectors { counts.heartbeat(detector, time(minute)) }
+    }
+    :roll(minute) => {
+      rollover = counts.roll(time(minute))
+      failed = rollover.failures.map(failure => failure.interval)
+      waiting = counts.pending().map(pending => pending.report)
+      return "{json.encode(rollover.closed)} {failed} {json.encode(waiting)}"
+    }
+  }
+
+  ""
+}
+
+test "a Roller that's resumed at once after every step matches one that never stopped" (
+  start: Minute,
+  steps: List<(Step, Minute)>,
+) {
+  roller.run(() => {
+    picky = Upload {
+      name: "agency",
+      send: report => if report.number % 3 != 0 { fail error.unavailable() },
+    }
+
+    var counts = Roller.new(site, time(start), [picky])
+    var twin = Roller.new(site, time(start), [picky])
+    for (step, saved_at) in steps + [(:roll(50), 0)] {
+      twin = Roller.resume(twin.save(time(saved_at)), site, time(saved_at), [picky])
+      expect take_step(edit twin, step) == take_step(edit counts, step)
+    }
   })
 }

@@ -152,3 +152,26 @@ test "the reason is the first that applies" {
   expect resume(text, lax, early, []) fails ResumeError.different_site
   expect resume(text, site, early, []) fails ResumeError.before_save
 }
+
+// Cabinets hold texts like this one, so every later version has to resume it.
+const first_version = `0000000000000343407f50f0{"at":"1970-01-01T08:30:00.000Z","counter":{"site":`
+  + `{"origin":"1970-01-01T00:00:00.000Z","detectors":["north","south"],"gap_threshold":90,`
+  + `"grace":0},"start":"1970-01-01T08:30:00.000Z","began":"1970-01-01T08:00:00.000Z",`
+  + `"running_since":"1970-01-01T08:00:00.000Z","interrupted":[],"tallies":[[34,{"counts":`
+  + `[[{"lane":1,"class":"car"},1]],"total":1}]],"heartbeats":[["1970-01-01T08:30:00.000Z"],`
+  + `["1970-01-01T08:30:00.000Z"]]},"uploaders":{"city":{"waiting":[{"number":33,`
+  + `"start":"1970-01-01T08:15:00.000Z","end":"1970-01-01T08:30:00.000Z","outcome":{"complete":`
+  + `{"counts":[[{"lane":1,"class":"car"},15]],"total":15}}},{"number":32,`
+  + `"start":"1970-01-01T08:00:00.000Z","end":"1970-01-01T08:15:00.000Z","outcome":{"complete":`
+  + `{"counts":[[{"lane":1,"class":"car"},15]],"total":15}}}],`
+  + `"retry_at":"1970-01-01T08:31:00.000Z"},"state":{"waiting":[]}}}`
+
+test "a text that the first version saved is resumed" {
+  Agency.down = []
+  roller.run(() => {
+    var counts = Roller.resume(first_version, site, time(30), [upload("city")])
+    steady(edit counts, 31, 45)
+    expect roll(edit counts, time(45))
+      == ["city 8:30 complete with 15", "city 8:15 complete with 15", "city 8:00 complete with 15"]
+  })
+}
