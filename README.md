@@ -1,8 +1,8 @@
 # roller
 A Stet package that bins vehicle detections into fifteen-minute counts for each lane and class. As
 each interval closes, it runs your upload actions, and retries those that fail. If a detector's
-heartbeats had a gap, or counting started late, the interval is reported as a dropout, so a dead loop
-isn't taken for an empty road.
+heartbeats had a gap, or counting started late or was interrupted, the interval is reported as a dropout,
+so a dead loop isn't taken for an empty road. You can save its state, and resume it after a restart.
 
 Add it with `stet add DIR traffic/roller`, where DIR is this folder. Then write `may use Clock, tasks` below
 its entry in your package.stet, which it needs to run and time uploads.
@@ -65,6 +65,8 @@ where `partial` has the vehicles that were detected anyway.
 | `heartbeat(detector, at)` | Records that a detector was alive. It fails if the detector is unknown. |
 | `roll(now)` | Closes and uploads the intervals that are due, and then retries. It returns the closed reports and the failed attempts. |
 | `pending()` | Lists the uploads that are waiting for a retry. |
+| `save(now)` | Returns a text to store. It changes nothing. |
+| `Roller.resume(text, site, now, uploads)` | Makes a Roller from that text, or its bytes. It closes and sends nothing. |
 | `roller.interval_of(origin, at)` | Returns the number of a timestamp's interval. |
 
 - The package never reads the date. Call `roll` every second or so with a clock that you trust, since
@@ -91,8 +93,72 @@ where `partial` has the vehicles that were detected anyway.
 - A panic in an action is a failed attempt, whose error is "the upload action panicked". Stet logs where
   it happened. But a panic in an `atomic` block, or in a method that edits a shared value, ends any Stet
   program, so keep your action's work out of those.
-- Nothing survives a restart. If you need the reports in `pending()`, save them before your program
-  ends, and send them yourself, since a Roller can't be given them back.
+
+## Restarts
+The package touches no files, so you store the text. This program keeps it in roller.save, once your own
+limits allow that file:
+
+```stet
+import io
+import json
+import tasks
+import traffic/roller { Roller, Site, Upload }
+
+fn main() {
+  site = Site { origin: Moment.epoch(), detectors: ["north"], gap_threshold: 90s, grace: 5s }
+
+  roller.run(() => {
+    print = Upload { name: "console", send: report => Console.print(json.encode(report)) }
+
+    // A refusal ends the program. Starting afresh instead would overwrite the waiting reports.
+    var counts = if io.exists("roller.save") {
+      Roller.resume(io.read("roller.save"), site, Clock.now(), [print])
+    } else {
+      Roller.new(site, Clock.now(), [print])
+    }
+
+    loop {
+      // Hand over all the messages that had arrived by `now`, and then roll and save.
+      now = Clock.now()
+      counts.heartbeat("north", now) catch e { Log.line("heartbeat refused: {e}") }
+      for failure in counts.roll(now).failures { Log.line("will retry: {failure.error}") }
+
+      // After a power cut, io.save leaves the old text or the new one, and never a part.
+      io.save("roller.save", counts.save(now)) catch e { Log.line("couldn't save: {e}") }
+      if tasks.sleep(5s) is not :woke { break }
+    }
+  })
+}
+```
+
+**When to save.** Save after every roll that closes an interval or delivers a report, and just before a
+planned stop. In between, save as often as your storage allows, since a crash loses the vehicles counted
+since the last save. Give `save` a time by which every message that had arrived has been handed over.
+The text's size depends on what's open and waiting, and not on how long the Roller has run.
+
+- Open intervals keep their counts and heartbeats, and closed ones stay closed. The next roll closes all
+  that are due.
+- *Time down* runs from the save's time up to, but not including, the resume's. If it overlaps an open
+  interval or that interval's grace period, by however little, the interval is a dropout that names every
+  detector. Heartbeats don't clear it, and its detections go in its partial counts. Time down and a late
+  start are remembered through further restarts.
+- Actions are matched by name, and take the settings that they're now given. Each keeps its waiting
+  reports and its planned retry. One with a new name begins with the oldest open interval, and one with
+  nothing waiting may be left out.
+- What a Roller did after its last save is forgotten. So after a crash an interval may be sent again,
+  perhaps as a dropout, and a receiver should keep the first report that it gets for each.
+- If you can replay every message since the save, resume at the save's time, and replay them. There's
+  then no time down. Store that time with the text.
+
+`Roller.resume` fails with a SetupError for a faulty site or a repeated name, as `Roller.new` does. After
+those, it fails with the first ResumeError that applies:
+
+| Reason | When |
+|-|-|
+| `:damaged` | The text isn't a saved Roller, is cut short or has a character changed. |
+| `:different_site` | The site differs from the saved one in any way, even in the order of its detectors. |
+| `:before_save` | The time is before the save's. If the clock is unset, try again once it's set. |
+| `:missing_upload(name)` | A saved action has waiting reports, and was left out. It names the first in the saved order. |
 
 ## What's proved
 These are proved of the calls above, for every call that returns or fails.
@@ -106,14 +172,14 @@ These are proved of the calls above, for every call that returns or fails.
 - A closed interval's count for each lane and class is the number of those detections that were
   accepted for it, and no entry is zero. The counts add up to its total, which is the number of all of
   them.
-- An interval is complete only if the Roller was running from its start, and every detector sent a
-  heartbeat in it.
-- An interval that started before the Roller did is a dropout that names every detector, in the site's
-  order.
-- An interval that contains a heartbeat gap over the threshold is a dropout. Unless it was joined late,
-  a dropout names exactly the detectors whose silence was over the threshold at some time in the
-  interval, once each, and there's at least one. Silence is measured from the last heartbeat, or from
-  the start of the first interval if there has been none.
+- An interval is complete only if the Roller was running from its start, no time down overlapped it or
+  its grace period while it was open, and every detector sent a heartbeat in it.
+- An interval that started before the Roller did, or that time down overlapped in that way, is a dropout
+  that names every detector, in the site's order.
+- An interval that contains a heartbeat gap over the threshold is a dropout. Unless it was joined late
+  or had time down, a dropout names exactly the detectors whose silence was over the threshold at some
+  time in the interval, once each, and there's at least one. Silence is measured from the last heartbeat,
+  or from the start of the first interval if there has been none.
 - `roll` closes exactly the intervals that are due, once each and in order.
 - Each action gets a first attempt at each closed interval, in order, whatever has failed before. The
   report then waits, unchanged, until an attempt succeeds, and isn't attempted again after that.
@@ -123,6 +189,12 @@ These are proved of the calls above, for every call that returns or fails.
   the end of its time. A failed one goes to the back, and retries pause for `retry_delay`. A new
   interval never puts off a retry that's already planned.
 - `pending()` lists every waiting report of every action, under that action's name, and nothing else.
+- A text from `save` is resumed at the same site exactly when the time isn't before the save's, the
+  actions' names are distinct, and no action with waiting reports is left out.
+- The resumed Roller has the same open intervals with the same counts, every heartbeat that can still
+  matter, and any late start or earlier time down. It has the actions as they were given. Each has the
+  reports that were waiting under its name, unchanged and in order, with their planned retry, and no others.
+- `Roller.resume` never panics, whatever the text, and its refusals come in the order above.
 
 The proofs stop at the call of your action. They assume that it doesn't itself roll another Roller, and
 they say nothing about what the receiver stores, or how long anything takes.
@@ -133,12 +205,17 @@ they say nothing about what the receiver stores, or how long anything takes.
 - That `roll` makes just one round of retries for each action, after the new intervals, and returns every
   failed attempt with its error.
 - That a round's time ends when the next interval comes due, so that a backlog doesn't hold it back.
-- Which fault of a site, or which repeated name, `Roller.new` gives as its reason.
+- Which fault of a site, or which repeated name, is given as the reason, and that the action named as
+  left out is the first.
+- That a text which is cut short or changed is found to be damaged. It carries its size and a CRC-32,
+  which show an accident, but not a deliberate edit.
+- That a Roller resumed at the save's time goes on to give just what one that never stopped does.
+- That `Roller.resume` sends nothing, and that the text doesn't grow with time.
 - The order of `pending()`, the defaults, `interval_length` and the JSON.
 - That a program which copies a Roller doesn't compile.
 
-The tests include comparisons of the counts and of three actions' uploads with plain models, uploads
-under simulated network faults, and a year of ten million detections.
+The tests include comparisons of the counts and of three actions' uploads with plain models, through
+restarts too, uploads under simulated network faults, and a year of ten million detections.
 
 ## What's checked at run time
 - An Upload whose timeout, delay or number of retries isn't positive panics where it's made.
