@@ -1,7 +1,9 @@
 # Notes
 
 ## Open questions about the spec
-None.
+- Should retiring a detector also clear a silence from before the resume, in an interval that's still
+  open? The ticket only says that it isn't watched afterward. Clearing it would record a dead loop as an
+  empty road, against rule 3, so that interval is still a dropout that names the retired detector.
 
 ## Rules that must always hold
 1. Every timestamp belongs to exactly one interval, found by floor division from the origin.
@@ -9,8 +11,9 @@ None.
    were accepted for it, and add up to its total.
 3. An interval in which a detector's silence was over the threshold is a dropout. So is one that
    started before the Roller did, and one that time down overlapped, as in rule 10. No other interval is.
+   A retired detector's silence counts up to the resume that retired it, and no later.
 4. An interval is complete only if the Roller was running from its start, and every detector sent a
-   heartbeat in it.
+   heartbeat in it, apart from any that was retired before its end.
 5. Every interval closes once, in order, and never changes afterward.
 6. Each upload action gets each closed interval, first in interval order, and never again once it has
    succeeded.
@@ -22,8 +25,9 @@ None.
    was waiting is still waiting, unchanged.
 10. An interval is complete only if no time down overlapped it or its grace period while it was open.
     Time down runs from a save's time up to, but not including, the resume's time.
-11. A Roller that's resumed at the save's time, with the same actions, behaves exactly as if it had
-    never stopped.
+11. A Roller that's resumed at the save's time, with the same site and actions, behaves exactly as if it
+    had never stopped.
+12. Retiring a detector loses no vehicle that was accepted, and changes no waiting report.
 
 A resumed Roller forgets what was done after its save, so these rules don't cover that. An interval that
 closed or was delivered after the save is closed or delivered again.
@@ -63,3 +67,7 @@ closed or was delivered after the save is closed or delivered again.
 - After a resume, actions run in the order that they're now given, and that's the next save's order.
 - A new `retry_delay` doesn't move a retry that was planned before the save.
 - An action that's left out of a resume is forgotten. If it comes back in a later one, it's new.
+- A dropout for silence names its detectors in the site's order, with a retired one where it used to be.
+- A retired detector's silence is judged by the heartbeats that were handed over before the save. One
+  that was still on its way is refused, even in a grace period.
+- A retired detector's vehicles stay in their intervals even if they're stamped after the resume.
