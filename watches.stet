@@ -5,6 +5,9 @@ pub type Watch {
   pub readonly began: Moment,
   pub readonly checked_until: Moment,
 
+  // Silence after this doesn't count.
+  pub readonly retired_at: Moment? = none,
+
   // The latest heartbeat that a check has passed, and those that none has.
   last_heard: Moment? = none,
   unchecked: Heap<Moment> = Heap(),
@@ -22,19 +25,25 @@ pub type Watch {
 
 pub fn Watch.new(start: Moment) -> Watch {
   claim result.began == start and result.checked_until == start and result.heard == []
+  claim result.retired_at is none
 
   Watch { began: start, checked_until: start }
 }
 
 // Carries on from another watch's `recent_heartbeats`.
-pub fn Watch.restore(began: Moment, checked_until: Moment, heartbeats: [Moment]) -> Watch {
+pub fn Watch.restore(
+  began: Moment,
+  checked_until: Moment,
+  heartbeats: [Moment],
+  retired_at: Moment? = none,
+) -> Watch {
   proved require began <= checked_until
 
   claim result.began == began and result.checked_until == checked_until
-  claim result.heard == heartbeats
+  claim result.heard == heartbeats and result.retired_at == retired_at
 
   unchecked = Heap.of(copy heartbeats, is_earlier)
-  Watch { began, checked_until, unchecked, heard: proof_only(heartbeats) }
+  Watch { began, checked_until, retired_at, unchecked, heard: proof_only(heartbeats) }
 }
 
 // The heartbeats that a later check may need, in no order.
@@ -50,21 +59,36 @@ pub fn Watch.hear(edit self, at: Moment) {
   claim @heard == old @heard + [at]
     and @began == old @began
     and @checked_until == old @checked_until
+    and @retired_at == old @retired_at
 
   @unchecked.push(at, is_earlier)
   @heard = proof_only(@heard + [at])
 }
 
-// Says whether the detector has been overdue at any time since the last check, up to `end`.
+pub fn Watch.retire(edit self, now: Moment) {
+  claim identical(self, Watch { ..old self, retired_at: now })
+
+  @retired_at = now
+}
+
+// Says whether the detector has been overdue at any time since the last check, up to `end` or its
+// retirement, whichever is first.
 pub fn Watch.check_until(edit self, end: Moment, threshold: Duration) -> Bool {
   proved require end > @checked_until and threshold > 0s
 
-  claim result == was_overdue(@heard, @began, threshold, old @checked_until, end)
+  claim result == (old self).was_silent(threshold, old @checked_until, end)
   claim @heard == old @heard and @began == old @began and @checked_until == end
+  claim @retired_at == old @retired_at
+
+  until = min(end, @retired_at else end)
+  if until <= @checked_until {
+    @checked_until = end
+    return false
+  }
 
   var has_gap = false
-  while @unchecked.peek() is some(next) and next <= end {
-    invariant if @last_heard is some(last) { last <= end and @heard.has(last) }
+  while @unchecked.peek() is some(next) and next <= until {
+    invariant if @last_heard is some(last) { last <= until and @heard.has(last) }
     invariant has_gap
       == was_overdue(@heard, @began, threshold, @checked_until, @last_heard else @began)
     decreases @unchecked.size
@@ -77,7 +101,7 @@ pub fn Watch.check_until(edit self, end: Moment, threshold: Duration) -> Bool {
   }
 
   @checked_until = end
-  has_gap or end - (@last_heard else @began) > threshold
+  has_gap or until - (@last_heard else @began) > threshold
 }
 
 fn is_earlier(a: Moment, b: Moment) -> Bool { a < b }
@@ -100,6 +124,12 @@ pub spec fn was_overdue(
   any at: Moment {
     start < at <= end and is_overdue(heard, began, threshold, at)
   }
+}
+
+// Whether the detector was overdue in this period, at a time when it hadn't been retired.
+pub spec fn Watch.was_silent(self, threshold: Duration, start: Moment, end: Moment) -> Bool {
+  until = if @retired_at is some(retired) and retired < end { retired } else { end }
+  was_overdue(@heard, @began, threshold, start, until)
 }
 
 // Whether `kept` has only real heartbeats, and lacks none but those that a later one, up to

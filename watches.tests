@@ -1,9 +1,10 @@
 const noon = Moment.epoch() + 12h
 
 // Checks two periods of three minutes, with a threshold of one minute.
-fn overdue_periods(beats: [Duration]) -> (Bool, Bool) {
+fn overdue_periods(beats: [Duration], retired_after: Duration? = none) -> (Bool, Bool) {
   var watch = Watch.new(noon)
   for beat in beats { watch.hear(noon + beat) }
+  if retired_after is some(wait) { watch.retire(noon + wait) }
   first = watch.check_until(noon + 3m, 1m)
   (first, watch.check_until(noon + 6m, 1m))
 }
@@ -46,7 +47,22 @@ test "a heartbeat that missed its check still shortens the silence in the next p
   expect not watch.check_until(noon + 6m, 1m)
 }
 
-fn Watch.restored(self) -> Watch { Watch.restore(@began, @checked_until, @recent_heartbeats()) }
+test "a retired detector's silence counts up to its retirement, and no later" {
+  expect overdue_periods([1m], retired_after: 2m) == (false, false)
+  expect overdue_periods([1m], retired_after: 2m + 1us) == (true, false)
+  expect overdue_periods([1m], retired_after: 3m) == (true, false)
+  expect overdue_periods([1m], retired_after: 3m + 1us) == (true, true)
+  expect overdue_periods([-1h], retired_after: each(-1m, 0m)) == (false, false)
+}
+
+test "a heartbeat from after a retirement neither makes a gap nor hides one" {
+  expect overdue_periods([1m, 170s, 5m], retired_after: 2m) == (false, false)
+  expect overdue_periods([1m, 170s, 5m], retired_after: 150s) == (true, false)
+}
+
+fn Watch.restored(self) -> Watch {
+  Watch.restore(@began, @checked_until, @recent_heartbeats(), @retired_at)
+}
 
 test "of the heartbeats that a check has passed, only the latest is still needed" {
   var watch = Watch.new(noon)
@@ -57,8 +73,13 @@ test "of the heartbeats that a check has passed, only the latest is still needed
 
 type HalfMinute = Int where -3 <= it <= 19
 
-test "a restored watch finds the same silences" (periods: [List<HalfMinute>; 3]) {
-  var watch = Watch.new(noon), twin = Watch.new(noon)
+test "a restored watch finds the same silences" (
+  periods: [List<HalfMinute>; 3],
+  retired: HalfMinute?,
+) {
+  var watch = Watch.new(noon)
+  if retired is some(at) { watch.retire(noon + 30s * at) }
+  var twin = copy watch
   for beats in periods {
     for beat in beats {
       watch.hear(noon + 30s * beat)
