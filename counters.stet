@@ -20,6 +20,14 @@ pub data Site {
   grace: time.Seconds = 0s,
 }
 
+// Whether this is the same as another site, but for any detectors that it leaves out.
+pub fn Site.only_leaves_out(self, whole: Site) -> Bool {
+  claim result == @is_part_of(whole)
+
+  names = Set.of(@detectors)
+  self == Site { ..whole, detectors: whole.detectors.filter(name => names.has(name)) }
+}
+
 pub type SetupError =
   | no_detectors
   | duplicate_detector(Text)
@@ -89,6 +97,9 @@ pub type Counter {
 
   // By interval number, for the open intervals that have had a detection.
   tallies: Map<Int, Tally> = Map(),
+
+  // In the site's order. A retired detector keeps its place, since it may have been silent in an
+  // interval that's still open.
   watches: Map<Text, Watch>,
 
   // The tallies that it was restored with, and the detections that it has accepted since.
@@ -98,7 +109,9 @@ pub type Counter {
   claim @site.grace >= 0s and 0s < @site.gap_threshold < interval_length
   claim @site.detectors.size > 0 and has_no_repeats(@site.detectors)
   claim @start.micros() == start_micros(@site.origin, @oldest)
-  claim every name: Text { @watches.has(name) == @site.detectors.has(name) }
+  claim every name: Text {
+    @site.detectors.has(name) == (@watches.get(name) is some(watch) and watch.retired_at is none)
+  }
   claim every _, watch in @watches { watch.began == @began and watch.checked_until == @start }
   claim every number: Int {
     if number >= @oldest {
@@ -200,7 +213,8 @@ pub fn Counter.detect(edit self, detection: Detection) fails Refusal {
   claim @interrupted == old @interrupted and identical(@carried, old @carried)
 
   // Nothing would notice if an unlisted detector died.
-  if not @watches.has(detection.detector) { fail :unknown_detector }
+  watch = @watches.get(detection.detector) else fail :unknown_detector
+  if watch.retired_at is not none { fail :unknown_detector }
   number = interval_of(@site.origin, detection.at)
   if number < @oldest { fail :too_late }
   edit tally = @tallies.get_or_insert_by(number, Tally.new)
@@ -220,9 +234,33 @@ pub fn Counter.heartbeat(edit self, detector: Str, at: Moment) fails Refusal {
   claim @oldest == old @oldest and @site == old @site and @accepted == old @accepted
   claim @began == old @began and @running_since == old @running_since
   claim @interrupted == old @interrupted and identical(@carried, old @carried)
+  claim every name: Text { @retired_at(name) == (old self).retired_at(name) }
 
   edit watch = @watches.get(detector) else fail :unknown_detector
+  if watch.retired_at is not none { fail :unknown_detector }
   watch.hear(at)
+}
+
+// Retires the detectors that this site leaves out.
+pub fn Counter.shrink_to(edit self, site: Site, now: Moment) {
+  proved require site.is_usable_at(site.origin) and site.is_part_of(@site)
+
+  claim identical(self, Counter { ..old self, site, watches: @watches })
+  claim every name: Text { @heard(name) == (old self).heard(name) }
+  claim every name: Text {
+    if (old @site).detectors.has(name) and not site.detectors.has(name) {
+      @retired_at(name) == now
+    } else {
+      @retired_at(name) == (old self).retired_at(name)
+    }
+  }
+
+  remaining = Set.of(site.detectors)
+  for name, edit watch in @watches {
+    if watch.retired_at is none and not remaining.has(name) { watch.retire(now) }
+  }
+
+  @site = site
 }
 
 // Records that nothing was listening from `stopped` up to, but not including, `resumed`.
@@ -302,13 +340,13 @@ fn check_all(
     watch.checked_until == end
       and watch.heard == (old watches)[name].heard
       and watch.began == (old watches)[name].began
+      and watch.retired_at == (old watches)[name].retired_at
   }
 
   claim has_no_repeats(result)
   claim every name: Text {
     result.has(name)
-      == (watches.get(name) is some(watch)
-        and was_overdue(watch.heard, watch.began, threshold, start, end))
+      == (watches.get(name) is some(watch) and watch.was_silent(threshold, start, end))
   }
 
   var silent = List<Text>()
@@ -317,13 +355,21 @@ fn check_all(
       silent.has(other)
         == (not _rest.has(other)
           and (old watches).get(other) is some(before)
-          and was_overdue(before.heard, before.began, threshold, start, end))
+          and before.was_silent(threshold, start, end))
     }
 
     if watch.check_until(end, threshold) { silent.push(name) }
   }
 
   silent
+}
+
+// Whether this has only detectors of another site, in the same order, and nothing else differs.
+pub spec fn Site.is_part_of(self, whole: Site) -> Bool {
+  @origin == whole.origin
+    and @gap_threshold == whole.gap_threshold
+    and @grace == whole.grace
+    and @detectors == whole.detectors.filter(name => @detectors.has(name))
 }
 
 // Whether any time from `stopped` up to `resumed` is in an interval or its grace period.
@@ -458,7 +504,7 @@ pub spec fn Counter.is_new(self, site: Site, now: Moment) -> Bool {
     and @began == @start
     and @running_since == now
     and @interrupted == []
-    and every name in site.detectors { @heard(name) == [] }
+    and every name: Text { @heard(name) == [] and @retired_at(name) is none }
 }
 
 // Whether an interval and its grace period are both over.
@@ -486,9 +532,7 @@ pub spec fn Counter.is_true_report(self, report: Report) -> Bool {
     report.outcome is :dropout(dropout) and dropout.silent_detectors == @site.detectors
   } else {
     every name: Text {
-      report.blames(name)
-        == (@site.detectors.has(name)
-          and was_overdue(@heard(name), @began, @site.gap_threshold, report.start, report.end))
+      report.blames(name) == @was_silent(name, report.start, report.end)
     }
   }
 
@@ -501,25 +545,38 @@ pub spec fn Counter.is_true_report(self, report: Report) -> Bool {
   has_times and has_total and has_counts and has_silences and has_cause
 }
 
+// Whether a detector was overdue in this period, at a time when it hadn't been retired.
+spec fn Counter.was_silent(self, detector: Text, start: Moment, end: Moment) -> Bool {
+  until = if @retired_at(detector) is some(retired) and retired < end { retired } else { end }
+  (@site.detectors.has(detector) or @retired_at(detector) is not none)
+    and was_overdue(@heard(detector), @began, @site.gap_threshold, start, until)
+}
+
+// Whether a detector is on the site, or wasn't retired before this time.
+spec fn Counter.is_watched_until(self, detector: Text, end: Moment) -> Bool {
+  @site.detectors.has(detector) or (@retired_at(detector) is some(retired) and end <= retired)
+}
+
 // Whether a report is a dropout, or else has a heartbeat from every detector in each stretch that's
-// longer than the threshold. A stretch ends in the interval, and starts in it or at any heartbeat.
+// longer than the threshold. A stretch ends in the interval, no later than the detector's
+// retirement, and starts in the interval or at any heartbeat.
 pub spec fn Counter.hides_no_gap(self, report: Report) -> Bool {
   report.outcome is :dropout(_) or every name: Text, first: Moment, last: Moment {
     has_start = report.start <= first or @heard(name).has(first)
-    if @site.detectors.has(name) and has_start and report.start < last <= report.end {
+    if @is_watched_until(name, last) and has_start and report.start < last <= report.end {
       last - first <= @site.gap_threshold or any beat in @heard(name) { first < beat < last }
     }
   }
 }
 
 // Whether counting had started by the start of a report's interval, no time down overlapped it, and
-// every detector sent a heartbeat in it.
+// every detector sent a heartbeat in it, unless it was retired before the end.
 pub spec fn Counter.has_watched(self, report: Report) -> Bool {
-  @running_since <= report.start
-    and not @was_interrupted(report.number)
-    and every name in @site.detectors {
+  @running_since <= report.start and not @was_interrupted(report.number) and every name: Text {
+    if @is_watched_until(name, report.end) {
       any beat in @heard(name) { report.start <= beat < report.end }
     }
+  }
 }
 
 pub spec fn Counter.has_same_messages(self, other: Counter) -> Bool {
@@ -529,7 +586,8 @@ pub spec fn Counter.has_same_messages(self, other: Counter) -> Bool {
     and @interrupted == other.interrupted
     and identical(@carried, other.carried)
     and @accepted == other.accepted
-    and every name: Text { @heard(name) == other.heard(name) }
+    and (every name: Text { @heard(name) == other.heard(name) })
+    and every name: Text { @retired_at(name) == other.retired_at(name) }
 }
 
 // How many vehicles have been accepted for an interval, before and since the last restart.
@@ -544,6 +602,11 @@ pub spec fn Counter.count(self, number: Int, bin: Bin) -> Int {
 // Every heartbeat that this detector has sent, but for those that a save didn't need.
 pub spec fn Counter.heard(self, detector: Str) -> [Moment] {
   if @watches.get(detector) is some(watch) { watch.heard } else { [] }
+}
+
+// When a detector was retired, unless a save has since had no need of it.
+pub spec fn Counter.retired_at(self, detector: Str) -> Moment? {
+  if @watches.get(detector) is some(watch) { watch.retired_at } else { none }
 }
 
 spec fn Report.tally(self) -> Tally {

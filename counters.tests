@@ -146,6 +146,37 @@ test "many restarts in one interval are recorded once" {
   expect counter.interrupted.size == 1
 }
 
+fn site_with(detectors: [Text]) -> Site { Site { ..site, detectors } }
+
+test "a site may leave detectors out, but can't add or move any" {
+  whole = site_with(["a", "b", "c"])
+  names = each("", "a", "b", "c", "d") + each("", "a", "b", "c", "d") + each("", "a", "b", "c", "d")
+  part = site_with(names.char_list().map(name => "{name}"))
+  expect part.only_leaves_out(whole) == (names is "" | "a" | "b" | "c" | "ab" | "ac" | "bc" | "abc")
+}
+
+test "a retired detector's messages are refused, and its vehicles stay" {
+  var counter = Counter.new(site, noon)
+  counter.beat_every_minute("north", 5)
+  counter.beat_every_minute("south", 30)
+  for at in [1m, 16m] { counter.detect(car(noon + at)) }
+  counter.shrink_to(site_with(["south"]), noon + 5m)
+
+  at = noon + each(-1h, 1m, 1h)
+  expect counter.heartbeat("north", at) fails :unknown_detector
+  expect counter.detect(car(at)) fails :unknown_detector
+  for _ in 0..2 {
+    expect counter.close(noon + 1h).outcome is :complete(tally) and tally.total == 1
+  }
+}
+
+test "a detector that was silent before its retirement is named in its old place" {
+  var counter = Counter.new(site, noon)
+  counter.shrink_to(site_with(["south"]), noon + 5m)
+  expect counter.close(noon + 1h).silent() == ["north", "south"]
+  expect counter.close(noon + 1h).silent() == ["south"]
+}
+
 fn Counter.restored(self) -> Counter { Counter.restore(@save()) else panic("it was just saved") }
 
 test "a restored counter has the open counts, the heartbeats and the time down" {

@@ -188,6 +188,7 @@ pub fn Roller.detect(edit self, detection: Detection) fails Refusal {
   claim @counter.began == before.began and @counter.running_since == before.running_since
   claim @counter.interrupted == before.interrupted and identical(@counter.carried, before.carried)
   claim every name: Text { @counter.heard(name) == before.heard(name) }
+  claim every name: Text { @counter.retired_at(name) == before.retired_at(name) }
   claim identical(@uploaders, old @uploaders)
 
   @counter.detect(detection)
@@ -208,6 +209,7 @@ pub fn Roller.heartbeat(edit self, detector: Str, at: Moment) fails Refusal {
   claim @counter.began == before.began and @counter.running_since == before.running_since
   claim @counter.interrupted == before.interrupted and identical(@counter.carried, before.carried)
   claim @counter.accepted == before.accepted and identical(@uploaders, old @uploaders)
+  claim every name: Text { @counter.retired_at(name) == before.retired_at(name) }
 
   @counter.heartbeat(detector, at)
 }
