@@ -137,7 +137,15 @@ pub data SavedCounter {
 
   // Each detector's recent heartbeats, in the site's order.
   heartbeats: List<List<Moment>>,
+
+  // The detectors that were retired after `start`, and so may have been silent in an open interval.
+  retired: Map<Text, Retired> = Map(),
+
+  // If there are any of those, their names and the site's, in the order that they had together.
+  order: List<Text> = [],
 }
+
+pub data Retired { at: Moment, heartbeats: List<Moment> }
 
 // The first interval is the one that `now` belongs to.
 pub fn Counter.new(take site: Site, now: Moment) -> Counter fails SetupError {
@@ -167,6 +175,19 @@ pub fn Counter.new(take site: Site, now: Moment) -> Counter fails SetupError {
 pub fn Counter.save(self) -> SavedCounter {
   claim result.fits() and @is_saved_as(result)
 
+  var retired = Map<Text, Retired>()
+  for name, watch in @watches {
+    if watch.retired_at is some(at) and at > @start {
+      retired[name] = Retired { at, heartbeats: watch.recent_heartbeats() }
+    }
+  }
+
+  order: List<Text> = if retired.is_empty() {
+    []
+  } else {
+    @watches.keys().filter(name => @watches[name].retired_at is none or retired.has(name))
+  }
+
   SavedCounter {
     site: @site,
     start: @start,
@@ -175,6 +196,8 @@ pub fn Counter.save(self) -> SavedCounter {
     interrupted: @interrupted.filter(span => span.last >= @oldest),
     tallies: @tallies,
     heartbeats: @site.detectors.map(name => @watches[name].recent_heartbeats()),
+    retired,
+    order,
   }
 }
 
@@ -185,12 +208,30 @@ pub fn Counter.restore(take saved: SavedCounter) -> Counter? {
     counter.is_restored_from(old saved) and counter.interrupted == old saved.interrupted
   }
 
-  SavedCounter { site, start, began, running_since, interrupted, tallies, heartbeats } = take saved
+  SavedCounter {
+    site,
+    start,
+    began,
+    running_since,
+    interrupted,
+    tallies,
+    heartbeats,
+    retired,
+    order,
+  } = take saved
+
   fresh = Counter.new(site, start) catch _ { return none }
   if fresh.start != start or began > start or heartbeats.size != site.detectors.size { return none }
+  if retired.any((name, _) => fresh.watches.has(name)) { return none }
+  if not order.all(name => fresh.watches.has(name) or retired.has(name)) { return none }
 
-  var watches = Map<Text, Watch>()
+  // These watches only hold each name's place, and are all replaced.
+  var watches = Map.of(order, name => (name, Watch.new(start)))
   for at, name in site.detectors { watches[name] = Watch.restore(began, start, heartbeats[at]) }
+  for name, detector in retired {
+    watches[name] = Watch.restore(began, start, detector.heartbeats, detector.at)
+  }
+
   Counter {
     ..fresh,
     began,
@@ -384,6 +425,8 @@ pub spec fn SavedCounter.fits(self) -> Bool {
     and @start.micros() == start_micros(@site.origin, interval_of(@site.origin, @start))
     and @began <= @start
     and @heartbeats.size == @site.detectors.size
+    and (every name, _ in @retired { not @site.detectors.has(name) })
+    and every name in @order { @site.detectors.has(name) or @retired.has(name) }
 }
 
 // Whether a save has all that this Counter knows of its open intervals.
@@ -395,7 +438,13 @@ pub spec fn Counter.is_saved_as(self, saved: SavedCounter) -> Bool {
     and saved.tallies == @tallies
     and saved.interrupted == @interrupted.filter(span => span.last >= @oldest)
     and saved.heartbeats.size == @site.detectors.size
-    and every at, name in @site.detectors { is_enough(saved.heartbeats[at], @heard(name), @start) }
+    and (every at, name in @site.detectors {
+      is_enough(saved.heartbeats[at], @heard(name), @start)
+    })
+    and (every name: Text { saved.retired.get(name)?.at == @recently_retired_at(name) })
+    and every name, detector in saved.retired {
+      is_enough(detector.heartbeats, @heard(name), @start)
+    }
 }
 
 pub spec fn Counter.is_restored_from(self, saved: SavedCounter) -> Bool {
@@ -406,7 +455,9 @@ pub spec fn Counter.is_restored_from(self, saved: SavedCounter) -> Bool {
     and identical(@carried, saved.tallies)
     and @accepted == []
     and saved.heartbeats.size == @site.detectors.size
-    and every at, name in @site.detectors { @heard(name) == saved.heartbeats[at] }
+    and (every at, name in @site.detectors { @heard(name) == saved.heartbeats[at] })
+    and (every name: Text { @retired_at(name) == saved.retired.get(name)?.at })
+    and every name, detector in saved.retired { @heard(name) == detector.heartbeats }
 }
 
 // Whether this was restored from a save, and has the time down since then as well.
@@ -607,6 +658,11 @@ pub spec fn Counter.heard(self, detector: Str) -> [Moment] {
 // When a detector was retired, unless a save has since had no need of it.
 pub spec fn Counter.retired_at(self, detector: Str) -> Moment? {
   if @watches.get(detector) is some(watch) { watch.retired_at } else { none }
+}
+
+// When a detector was retired, if it was watched in an interval that's still open.
+spec fn Counter.recently_retired_at(self, detector: Str) -> Moment? {
+  if @retired_at(detector) is some(at) and at > @start { at } else { none }
 }
 
 spec fn Report.tally(self) -> Tally {
