@@ -449,25 +449,40 @@ pub spec fn Counter.is_saved_as(self, saved: SavedCounter) -> Bool {
 
 pub spec fn Counter.is_restored_from(self, saved: SavedCounter) -> Bool {
   @site == saved.site
-    and @start == saved.start
+    and @has_messages_of(saved)
+    and every name: Text { @retired_at(name) == saved.retired.get(name)?.at }
+}
+
+// Whether this has a save's times, counts and heartbeats, and has had no messages since.
+spec fn Counter.has_messages_of(self, saved: SavedCounter) -> Bool {
+  @start == saved.start
     and @began == saved.began
     and @running_since == saved.running_since
     and identical(@carried, saved.tallies)
     and @accepted == []
-    and saved.heartbeats.size == @site.detectors.size
-    and (every at, name in @site.detectors { @heard(name) == saved.heartbeats[at] })
-    and (every name: Text { @retired_at(name) == saved.retired.get(name)?.at })
+    and saved.heartbeats.size == saved.site.detectors.size
+    and (every at, name in saved.site.detectors { @heard(name) == saved.heartbeats[at] })
     and every name, detector in saved.retired { @heard(name) == detector.heartbeats }
 }
 
-// Whether this was restored from a save, and has the time down since then as well.
+// Whether this was restored from a save, has the time down since then as well, and has retired the
+// detectors that this site leaves out.
 pub spec fn Counter.is_resumed_from(
   self,
   saved: SavedCounter,
+  site: Site,
   stopped: Moment,
   resumed: Moment,
 ) -> Bool {
-  @is_restored_from(saved) and every number: Int {
+  has_retirements = every name: Text {
+    if saved.site.detectors.has(name) and not site.detectors.has(name) {
+      @retired_at(name) == resumed
+    } else {
+      @retired_at(name) == saved.retired.get(name)?.at
+    }
+  }
+
+  @site == site and @has_messages_of(saved) and has_retirements and every number: Int {
     if number >= @oldest {
       @was_interrupted(number)
         == (is_in_any(saved.interrupted, number) or @site.is_overlapped(number, stopped, resumed))
@@ -475,14 +490,17 @@ pub spec fn Counter.is_resumed_from(
   }
 }
 
-// Whether this knows what another Counter did of its open intervals, and of this time down too.
+// Whether this knows what another Counter did of its open intervals, and of this time down too, and
+// has retired the detectors that this site leaves out.
 pub spec fn Counter.carries_on_from(
   self,
   before: Counter,
+  site: Site,
   stopped: Moment,
   resumed: Moment,
 ) -> Bool {
-  has_times = @site == before.site
+  has_times = @site == site
+    and @start == before.start
     and @oldest == before.oldest
     and @began == before.began
     and @running_since == before.running_since
@@ -492,8 +510,18 @@ pub spec fn Counter.carries_on_from(
     number < @oldest or @count(number, bin) == before.count(number, bin)
   }
 
-  has_heartbeats = every name in @site.detectors {
-    is_enough(@heard(name), before.heard(name), @start)
+  has_heartbeats = every name: Text {
+    if before.site.detectors.has(name) or before.recently_retired_at(name) is not none {
+      is_enough(@heard(name), before.heard(name), @start)
+    }
+  }
+
+  has_retirements = every name: Text {
+    if before.site.detectors.has(name) and not site.detectors.has(name) {
+      @retired_at(name) == resumed
+    } else {
+      @retired_at(name) == before.recently_retired_at(name)
+    }
   }
 
   has_time_down = every number: Int {
@@ -502,19 +530,21 @@ pub spec fn Counter.carries_on_from(
         == (before.was_interrupted(number) or @site.is_overlapped(number, stopped, resumed))
   }
 
-  has_times and has_totals and has_counts and has_heartbeats and has_time_down
+  has_times and has_totals and has_counts and has_heartbeats and has_retirements and has_time_down
 }
 
 pub proof fn resumes_carry_on(
   before: Counter,
   saved: SavedCounter,
   after: Counter,
+  site: Site,
   stopped: Moment,
   resumed: Moment,
 ) {
-  require before.is_saved_as(saved) and after.is_resumed_from(saved, stopped, resumed)
+  require before.is_saved_as(saved) and after.is_resumed_from(saved, site, stopped, resumed)
+  require site.is_part_of(saved.site)
 
-  claim after.carries_on_from(before, stopped, resumed)
+  claim after.carries_on_from(before, site, stopped, resumed)
 
   prove after.oldest == before.oldest
   prove every number: Int {

@@ -3,16 +3,25 @@
 part of roller
 
 // This is here for its claims, which say what a save and a resume do together.
-internal fn Roller.restarted(self, stopped: Moment, now: Moment, actions: [Upload]) -> Roller
-    fails SetupError | ResumeError {
+internal fn Roller.restarted(
+  self,
+  stopped: Moment,
+  site: Site,
+  now: Moment,
+  actions: [Upload],
+) -> Roller fails SetupError | ResumeError {
   spec has_every_debtor = every uploader in @uploaders {
     uploader.waiting.size == 0 or any upload in actions { upload.name == uploader.upload.name }
   }
 
-  claim succeeds == (stopped <= now and has_distinct_names(actions) and has_every_debtor)
+  spec is_site_allowed =
+    site == @counter.site or (site.detectors.size > 0 and site.is_part_of(@counter.site))
+
+  claim succeeds
+    == (is_site_allowed and stopped <= now and has_distinct_names(actions) and has_every_debtor)
 
   // No vehicle is lost or counted twice, and no silence or time down is forgotten.
-  claim if succeeds { result.counter.carries_on_from(@counter, stopped, now) }
+  claim if succeeds { result.counter.carries_on_from(@counter, site, stopped, now) }
 
   // Every report that was waiting is still waiting, unchanged, for the same action and retry.
   claim if succeeds {
@@ -29,8 +38,8 @@ internal fn Roller.restarted(self, stopped: Moment, now: Moment, actions: [Uploa
   }
 
   text = @save(stopped)
-  resumed = Roller.resume(text, @counter.site, now, actions)
-  proof resumes_carry_on(self, Save.read(text), resumed, now, actions)
+  resumed = Roller.resume(text, site, now, actions)
+  proof resumes_carry_on(self, Save.read(text), resumed, site, now, actions)
   resumed
 }
 
@@ -38,15 +47,18 @@ proof fn resumes_carry_on(
   before: Roller,
   read_back: Save?,
   after: Roller,
+  site: Site,
   now: Moment,
   actions: [Upload],
 ) {
   require read_back is some(save)
     and before.is_saved_as(save)
-    and after.is_resumed_from(save, now, actions)
+    and site.is_part_of(save.counter.site)
+    and after.is_resumed_from(save, site, now, actions)
   require read_back is some(save) and every name: Text { not is_left_out(name, save, actions) }
 
-  claim read_back is some(save) and after.counter.carries_on_from(before.counter, save.at, now)
+  claim read_back is some(save)
+    and after.counter.carries_on_from(before.counter, site, save.at, now)
   claim every earlier in before.uploaders {
     earlier.waiting.size == 0 or any later in after.uploaders { later.carries_on_from(earlier) }
   }
@@ -56,7 +68,7 @@ proof fn resumes_carry_on(
   }
 
   save = read_back else return
-  counters.resumes_carry_on(before.counter, save.counter, after.counter, save.at, now)
+  counters.resumes_carry_on(before.counter, save.counter, after.counter, site, save.at, now)
   prove every earlier in before.uploaders {
     every later in after.uploaders {
       if later.upload.name == earlier.upload.name { later.carries_on_from(earlier) }
@@ -84,8 +96,14 @@ spec fn is_left_out(name: Text, save: Save, actions: [Upload]) -> Bool {
     and every upload in actions { upload.name != name }
 }
 
-spec fn Roller.is_resumed_from(self, save: Save, now: Moment, actions: [Upload]) -> Bool {
-  @counter.is_resumed_from(save.counter, save.at, now)
+spec fn Roller.is_resumed_from(
+  self,
+  save: Save,
+  site: Site,
+  now: Moment,
+  actions: [Upload],
+) -> Bool {
+  @counter.is_resumed_from(save.counter, site, save.at, now)
     and @uploaders.size == actions.size
     and every at, uploader in @uploaders {
       identical(uploader.upload, actions[at])

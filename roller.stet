@@ -120,21 +120,22 @@ pub fn Roller.save(self, now: Moment) -> Text {
 }
 
 // Carries on from a text that `save` returned. Actions are matched by name. An open interval is a
-// dropout if the time from the save up to `now` overlaps it or its grace period.
+// dropout if the time from the save up to `now` overlaps it or its grace period. Any detectors that
+// the site leaves out are retired at `now`, for good.
 pub fn Roller.resume(text: [u8], site: Site, now: Moment, actions: [Upload]) -> Roller
     fails SetupError | ResumeError {
   claim never panics
   claim if not (site.is_usable_at(site.origin) and has_distinct_names(actions)) {
     fails SetupError(_)
   } else if Save.read(text) is some(save) and save.fits() {
-    if save.counter.site != site {
+    if not site.is_part_of(save.counter.site) {
       fails ResumeError.different_site
     } else if now < save.at {
       fails ResumeError.before_save
     } else if any name: Text { is_left_out(name, save, actions) } {
       fails ResumeError.missing_upload(name) and is_left_out(name, save, actions)
     } else {
-      succeeds and result.is_resumed_from(save, now, actions)
+      succeeds and result.is_resumed_from(save, site, now, actions)
     }
   } else {
     fails ResumeError.damaged
@@ -149,7 +150,7 @@ pub fn Roller.resume(text: [u8], site: Site, now: Moment, actions: [Upload]) -> 
     fail ResumeError.damaged
   }
 
-  if counter.site != site { fail ResumeError.different_site }
+  if not site.only_leaves_out(counter.site) { fail ResumeError.different_site }
   if now < save.at { fail ResumeError.before_save }
 
   names = Set.of(actions.map(upload => upload.name))
@@ -160,6 +161,7 @@ pub fn Roller.resume(text: [u8], site: Site, now: Moment, actions: [Upload]) -> 
   }
 
   counter.add_time_down(save.at, now)
+  counter.shrink_to(site, now)
   uploaders = actions.map(upload => match save.uploaders.get(upload.name) {
     some(saved) => Uploader.restore(upload, counter.oldest, saved)
     none => Uploader.new(upload, counter.oldest)

@@ -30,15 +30,15 @@ pub fn describe(report: Report) -> Text {
   "{minutes / 60}:{(minutes % 60).zero_pad(2)} {outcome}"
 }
 
-fn working() -> List<Upload> {
+pub fn working() -> List<Upload> {
   [Upload { name: "agency", send: _ => {} }]
 }
 
-fn restart(edit counts: Roller, saved_at: Moment, now: Moment, at_site: Site = site) {
+pub fn restart(edit counts: Roller, saved_at: Moment, now: Moment, at_site: Site = site) {
   counts = Roller.resume(counts.save(saved_at), at_site, now, working())
 }
 
-fn close(edit counts: Roller, minute: Int) -> List<Text> {
+pub fn close(edit counts: Roller, minute: Int) -> List<Text> {
   counts.roll(time(minute)).closed.map(describe)
 }
 

@@ -105,11 +105,14 @@ test "anything else is damaged too" (text: List<u8>) {
   expect resume(text, site, time(30), []) fails ResumeError.damaged
 }
 
-test "a site that differs in any way is refused" {
+test "a site that differs in any way but leaving detectors out is refused" {
   other = each(
     Site { ..site, gap_threshold: 2m },
     Site { ..site, detectors: ["south", "north"] },
-    Site { ..site, detectors: ["north"] },
+    Site { ..site, detectors: ["north", "east"] },
+    Site { ..site, detectors: ["north", "south", "east"] },
+    Site { ..site, detectors: ["north"], grace: 1us },
+    Site { ..site, detectors: ["north"], origin: site.origin + 15m },
     Site { ..site, grace: 1us },
     Site { ..site, origin: site.origin + 15m },
   )
@@ -151,6 +154,10 @@ test "the reason is the first that applies" {
   expect resume(text[1..], lax, early, []) fails ResumeError.damaged
   expect resume(text, lax, early, []) fails ResumeError.different_site
   expect resume(text, site, early, []) fails ResumeError.before_save
+
+  smaller = Site { ..site, detectors: ["north"] }
+  expect resume(text, smaller, early, []) fails ResumeError.before_save
+  expect resume(text, smaller, time(30), []) fails ResumeError.missing_upload("city")
 }
 
 // Cabinets hold texts like this one, so every later version has to resume it.
@@ -166,11 +173,13 @@ const first_version = `0000000000000343407f50f0{"at":"1970-01-01T08:30:00.000Z",
   + `{"counts":[[{"lane":1,"class":"car"},15]],"total":15}}}],`
   + `"retry_at":"1970-01-01T08:31:00.000Z"},"state":{"waiting":[]}}}`
 
-test "a text that the first version saved is resumed" {
+test "a text that the first version saved is resumed, with or without retiring a detector" {
+  detectors = each(site.detectors[..], site.detectors[..1])
   Agency.down = []
   roller.run(() => {
-    var counts = Roller.resume(first_version, site, time(30), [upload("city")])
-    steady(edit counts, 31, 45)
+    var counts =
+      Roller.resume(first_version, Site { ..site, detectors }, time(30), [upload("city")])
+    steady(edit counts, 31, 45, detectors)
     expect roll(edit counts, time(45))
       == ["city 8:30 complete with 15", "city 8:15 complete with 15", "city 8:00 complete with 15"]
   })
