@@ -177,3 +177,23 @@ test "a Roller that's resumed at once after every step matches one that never st
     }
   })
 }
+
+test "the same goes for one that has retired a detector" (
+  last_heard: Minute,
+  retired_at: Minute,
+  steps: List<(Step, Minute)>,
+) {
+  roller.run(() => {
+    whole = Site { ..site, detectors: ["north", "ramp", "south"] }
+    var first = Roller.new(whole, time(0), working())
+    for minute in 0..=last_heard { first.heartbeat("ramp", time(minute)) }
+    text = first.save(time(retired_at))
+
+    var counts = Roller.resume(text, site, time(retired_at), working())
+    var twin = Roller.resume(text, site, time(retired_at), working())
+    for (step, saved_at) in steps + [(:roll(50), 0)] {
+      restart(edit twin, time(saved_at), time(saved_at))
+      expect take_step(edit twin, step) == take_step(edit counts, step)
+    }
+  })
+}

@@ -154,3 +154,47 @@ test "any other difference is refused, and a retired detector can't come back" {
     ) fails ResumeError.different_site
   })
 }
+
+test "a loop that was dead before its retirement still isn't taken for an empty road" {
+  (retired_at, second) =
+    each((time(15), "8:15 complete with 15"), (time(15) + 1us, "8:15 dropout of ramp with 15"))
+
+  roller.run(() => {
+    var counts = Roller.new(site(all_three), time(0), working())
+    steady(edit counts, 0, 15, without_ramp)
+    keep_only(edit counts, without_ramp, retired_at)
+    steady(edit counts, 16, 45, without_ramp)
+    expect close(edit counts, 45)
+      == ["8:00 dropout of ramp with 15", second, "8:30 complete with 15"]
+  })
+}
+
+test "a silence that's within the threshold at a retirement is never flagged" {
+  (retired_at, report) = each(
+    (time(15) + 30s, "8:15 complete with 15"),
+    (time(15) + 30s + 1us, "8:15 dropout of ramp with 15"),
+  )
+
+  roller.run(() => {
+    var counts = Roller.new(site(all_three), time(0), working())
+    steady(edit counts, 0, 14, all_three)
+    steady(edit counts, 15, 15, without_ramp)
+    keep_only(edit counts, without_ramp, retired_at)
+    steady(edit counts, 16, 30, without_ramp)
+    expect close(edit counts, 30) == ["8:00 complete with 15", report]
+  })
+}
+
+test "retired detectors' silences are remembered through more restarts, in the site's order" {
+  roller.run(() => {
+    var counts = Roller.new(site(all_three), time(0), working())
+    steady(edit counts, 0, 7, [])
+    keep_only(edit counts, without_ramp, time(5))
+    keep_only(edit counts, ["south"], time(6))
+    keep_only(edit counts, ["south"], time(7))
+    for minute in 8..=30 { counts.heartbeat("south", time(minute)) }
+    expect close(edit counts, 30)
+      == ["8:00 dropout of north and ramp and south with 8", "8:15 complete with 0"]
+    expect not counts.save(time(30)).contains("ramp")
+  })
+}
