@@ -227,8 +227,30 @@ pub fn Counter.restore(take saved: SavedCounter) -> Counter? {
 
   // These watches only hold each name's place, and are all replaced.
   var watches = Map.of(order, name => (name, Watch.new(start)))
-  for at, name in site.detectors { watches[name] = Watch.restore(began, start, heartbeats[at]) }
+  for at, name in site.detectors {
+    invariant every done in 0..at {
+      watches.get(site.detectors[done]) is some(watch)
+        and watch.is_restored(began, start, heartbeats[done], none)
+    }
+
+    invariant every other: Text {
+      watches.has(other) == (order.has(other) or site.detectors[..at].has(other))
+    }
+
+    watches[name] = Watch.restore(began, start, heartbeats[at])
+  }
+
+  spec on_site = watches
   for name, detector in retired {
+    invariant every other: Text {
+      if not _rest.has(other) and retired.get(other) is some(done) {
+        watches.get(other) is some(watch)
+          and watch.is_restored(began, start, done.heartbeats, done.at)
+      } else {
+        identical(watches.get(other), on_site.get(other))
+      }
+    }
+
     watches[name] = Watch.restore(began, start, detector.heartbeats, detector.at)
   }
 
@@ -296,12 +318,37 @@ pub fn Counter.shrink_to(edit self, site: Site, now: Moment) {
     }
   }
 
-  remaining = Set.of(site.detectors)
-  for name, edit watch in @watches {
-    if watch.retired_at is none and not remaining.has(name) { watch.retire(now) }
+  retire_others(edit @watches, Set.of(site.detectors), now)
+  @site = site
+}
+
+// A detector that's already retired keeps its time.
+fn retire_others(edit watches: Map<Text, Watch>, remaining: Set<Text>, now: Moment) {
+  claim every name: Text { watches.has(name) == (old watches).has(name) }
+  claim every name, watch in watches {
+    before = (old watches)[name]
+    watch.heard == before.heard
+      and watch.began == before.began
+      and watch.checked_until == before.checked_until
+      and if before.retired_at is none and not remaining.has(name) {
+        watch.retired_at == now
+      } else {
+        watch.retired_at == before.retired_at
+      }
   }
 
-  @site = site
+  for name, edit watch in watches {
+    invariant every other, each in watches {
+      before = (old watches)[other]
+      if not _rest.has(other) and before.retired_at is none and not remaining.has(other) {
+        each.retired_at == now
+      } else {
+        each.retired_at == before.retired_at
+      }
+    }
+
+    if watch.retired_at is none and not remaining.has(name) { watch.retire(now) }
+  }
 }
 
 // Records that nothing was listening from `stopped` up to, but not including, `resumed`.
@@ -411,6 +458,24 @@ pub spec fn Site.is_part_of(self, whole: Site) -> Bool {
     and @gap_threshold == whole.gap_threshold
     and @grace == whole.grace
     and @detectors == whole.detectors.filter(name => @detectors.has(name))
+}
+
+// A sound site is part of itself, and each of its parts that has a detector is sound.
+pub proof fn parts_are_usable(site: Site, whole: Site) {
+  require whole.is_usable_at(whole.origin)
+
+  claim if site == whole { site.is_part_of(whole) }
+  claim if site.detectors.size > 0 and site.is_part_of(whole) { site.is_usable_at(site.origin) }
+
+  filters_add_no_repeats(whole.detectors, site.detectors)
+}
+
+proof fn filters_add_no_repeats(names: [Text], kept: [Text]) {
+  require has_no_repeats(names)
+
+  claim has_no_repeats(names.filter(name => kept.has(name)))
+
+  if names.size > 0 { filters_add_no_repeats(names[..names.size - 1], kept) }
 }
 
 // Whether any time from `stopped` up to `resumed` is in an interval or its grace period.

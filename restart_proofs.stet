@@ -37,7 +37,17 @@ internal fn Roller.restarted(
     }
   }
 
+  proof counters.parts_are_usable(site, @counter.site)
   text = @save(stopped)
+  prove if Save.read(text) is some(save) { save.counter.site == @counter.site }
+  prove if Save.read(text) is some(save) {
+    site.is_part_of(save.counter.site) == site.is_part_of(@counter.site)
+  }
+
+  prove if Save.read(text) is some(save) and has_every_debtor {
+    every name: Text { not is_left_out(name, save, actions) }
+  }
+
   resumed = Roller.resume(text, site, now, actions)
   proof resumes_carry_on(self, Save.read(text), resumed, site, now, actions)
   resumed
@@ -69,6 +79,10 @@ proof fn resumes_carry_on(
 
   save = read_back else return
   counters.resumes_carry_on(before.counter, save.counter, after.counter, site, save.at, now)
+  prove every later in after.uploaders {
+    if save.uploaders.get(later.upload.name) is some(saved) { later.is_restored_from(saved) }
+  }
+
   prove every earlier in before.uploaders {
     every later in after.uploaders {
       if later.upload.name == earlier.upload.name { later.carries_on_from(earlier) }

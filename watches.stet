@@ -39,8 +39,7 @@ pub fn Watch.restore(
 ) -> Watch {
   proved require began <= checked_until
 
-  claim result.began == began and result.checked_until == checked_until
-  claim result.heard == heartbeats and result.retired_at == retired_at
+  claim result.is_restored(began, checked_until, heartbeats, retired_at)
 
   unchecked = Heap.of(copy heartbeats, is_earlier)
   Watch { began, checked_until, retired_at, unchecked, heard: proof_only(heartbeats) }
@@ -124,6 +123,19 @@ pub spec fn was_overdue(
   any at: Moment {
     start < at <= end and is_overdue(heard, began, threshold, at)
   }
+}
+
+pub spec fn Watch.is_restored(
+  self,
+  began: Moment,
+  checked_until: Moment,
+  heartbeats: [Moment],
+  retired_at: Moment?,
+) -> Bool {
+  @began == began
+    and @checked_until == checked_until
+    and @heard == heartbeats
+    and @retired_at == retired_at
 }
 
 // Whether the detector was overdue in this period, at a time when it hadn't been retired.
