@@ -466,16 +466,6 @@ pub proof fn parts_are_usable(site: Site, whole: Site) {
 
   claim if site == whole { site.is_part_of(whole) }
   claim if site.detectors.size > 0 and site.is_part_of(whole) { site.is_usable_at(site.origin) }
-
-  filters_add_no_repeats(whole.detectors, site.detectors)
-}
-
-proof fn filters_add_no_repeats(names: [Text], kept: [Text]) {
-  require has_no_repeats(names)
-
-  claim has_no_repeats(names.filter(name => kept.has(name)))
-
-  if names.size > 0 { filters_add_no_repeats(names[..names.size - 1], kept) }
 }
 
 // Whether any time from `stopped` up to `resumed` is in an interval or its grace period.
