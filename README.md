@@ -66,7 +66,7 @@ where `partial` has the vehicles that were detected anyway.
 | `roll(now)` | Closes and uploads the intervals that are due, and then retries. It returns the closed reports and the failed attempts. |
 | `pending()` | Lists the uploads that are waiting for a retry. |
 | `save(now)` | Returns a text to store. It changes nothing. |
-| `Roller.resume(text, site, now, uploads)` | Makes a Roller from that text, or its bytes. It closes and sends nothing. |
+| `Roller.resume(text, site, now, uploads)` | Makes a Roller from that text, or its bytes. It retires any detectors that the site leaves out, and closes and sends nothing. |
 | `roller.interval_of(origin, at)` | Returns the number of a timestamp's interval. |
 
 - The package never reads the date. Call `roll` every second or so with a clock that you trust, since
@@ -156,9 +156,25 @@ those, it fails with the first ResumeError that applies:
 | Reason | When |
 |-|-|
 | `:damaged` | The text isn't a saved Roller, is cut short or has a character changed. |
-| `:different_site` | The site differs from the saved one in any way, even in the order of its detectors. |
+| `:different_site` | The site differs from the saved one in any way but leaving detectors out, even in their order. |
 | `:before_save` | The time is before the save's. If the clock is unset, try again once it's set. |
 | `:missing_upload(name)` | A saved action has waiting reports, and was left out. It names the first in the saved order. |
+
+### Retiring a detector
+To take a detector off the site for good, leave it out of the site that you resume with. You can leave
+out several, if at least one remains, the rest are in their saved order and nothing else differs.
+
+**A retired detector can't come back.** Later saves are of the smaller site, so more can be retired, but
+a site that lists it again is refused. Leaving one out by mistake retires it too.
+
+- It isn't watched after the resume. The others keep their heartbeats, and are watched as before.
+- Its heartbeats and detections are refused as from an unknown detector, whatever their timestamps.
+- The vehicles that it had detected stay in their intervals. Waiting reports stay as they are, even
+  those that name it.
+- Its silence up to the resume still counts. If that was over the threshold in an interval that's still
+  open, the interval is a dropout that names it. Those that start at or after the resume never name it.
+- A dropout for time down or a late start that closes after the resume names just the detectors that
+  remain.
 
 ## What's proved
 These are proved of the calls above, for every call that returns or fails.
@@ -173,13 +189,15 @@ These are proved of the calls above, for every call that returns or fails.
   accepted for it, and no entry is zero. The counts add up to its total, which is the number of all of
   them.
 - An interval is complete only if the Roller was running from its start, no time down overlapped it or
-  its grace period while it was open, and every detector sent a heartbeat in it.
+  its grace period while it was open, and every detector sent a heartbeat in it, apart from any that was
+  retired before its end.
 - An interval that started before the Roller did, or that time down overlapped in that way, is a dropout
-  that names every detector, in the site's order.
+  that names every detector that the site has when it closes, in the site's order.
 - An interval that contains a heartbeat gap over the threshold is a dropout. Unless it was joined late
   or had time down, a dropout names exactly the detectors whose silence was over the threshold at some
   time in the interval, once each, and there's at least one. Silence is measured from the last heartbeat,
-  or from the start of the first interval if there has been none.
+  or from the start of the first interval if there has been none. A retired detector's gaps and silence
+  count up to the resume that retired it, and no later.
 - `roll` closes exactly the intervals that are due, once each and in order.
 - Each action gets a first attempt at each closed interval, in order, whatever has failed before. The
   report then waits, unchanged, until an attempt succeeds, and isn't attempted again after that.
@@ -189,11 +207,15 @@ These are proved of the calls above, for every call that returns or fails.
   the end of its time. A failed one goes to the back, and retries pause for `retry_delay`. A new
   interval never puts off a retry that's already planned.
 - `pending()` lists every waiting report of every action, under that action's name, and nothing else.
-- A text from `save` is resumed at the same site exactly when the time isn't before the save's, the
-  actions' names are distinct, and no action with waiting reports is left out.
+- A text from `save` is resumed exactly when the site is the same but for leaving out some detectors
+  (not all), the time isn't before the save's, the actions' names are distinct, and no action with
+  waiting reports is left out.
 - The resumed Roller has the same open intervals with the same counts, every heartbeat that can still
   matter, and any late start or earlier time down. It has the actions as they were given. Each has the
   reports that were waiting under its name, unchanged and in order, with their planned retry, and no others.
+  All of that holds when detectors are retired too.
+- The resumed Roller has the site that it was given, and the detectors that were left out are retired at
+  the resume's time. One that was retired earlier keeps its time, for as long as that can matter.
 - `Roller.resume` never panics, whatever the text, and its refusals come in the order above.
 
 The proofs stop at the call of your action. They assume that it doesn't itself roll another Roller, and
@@ -211,11 +233,14 @@ they say nothing about what the receiver stores, or how long anything takes.
   which show an accident, but not a deliberate edit.
 - That a Roller resumed at the save's time goes on to give just what one that never stopped does.
 - That `Roller.resume` sends nothing, and that the text doesn't grow with time.
+- That a text which was saved before detectors could be retired is still resumed.
+- That a dropout for silence names its detectors in the site's order, with a retired one in its old place.
 - The order of `pending()`, the defaults, `interval_length` and the JSON.
 - That a program which copies a Roller doesn't compile.
 
 The tests include comparisons of the counts and of three actions' uploads with plain models, through
-restarts too, uploads under simulated network faults, and a year of ten million detections.
+restarts too, uploads under simulated network faults, a year of ten million detections, and retiring half
+of 200,000 detectors.
 
 ## What's checked at run time
 - An Upload whose timeout, delay or number of retries isn't positive panics where it's made.
