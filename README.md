@@ -189,23 +189,24 @@ These are proved of the calls above, for every call that returns or fails.
   accepted for it, and no entry is zero. The counts add up to its total, which is the number of all of
   them.
 - An interval is complete only if the Roller was running from its start, no time down overlapped it or
-  its grace period while it was open, and every detector sent a heartbeat in it, apart from any that was
-  retired before its end.
+  its grace period while it was open, and every detector sent a heartbeat stamped in it, apart from any
+  that was retired before its end.
 - An interval that started before the Roller did, or that time down overlapped in that way, is a dropout
   that names every detector that the site has when it closes, in the site's order.
-- An interval that contains a heartbeat gap over the threshold is a dropout. Unless it was joined late
-  or had time down, a dropout names exactly the detectors whose silence was over the threshold at some
-  time in the interval, once each, and there's at least one. Silence is measured from the last heartbeat,
-  or from the start of the first interval if there has been none. A retired detector's gaps and silence
-  count up to the resume that retired it, and no later.
+- Any other interval is a dropout exactly when a detector's silence was over the threshold at some time
+  in it, and it names just those detectors, once each. So a silence that passes the threshold only after
+  an interval's end doesn't flag that interval.
+- Silence is measured from the last heartbeat, or from the start of the first interval if there has been
+  none. A retired detector's silence counts up to the resume that retired it, and no later.
 - `roll` closes exactly the intervals that are due, once each and in order.
-- Each action gets a first attempt at each closed interval, in order, whatever has failed before. The
-  report then waits, unchanged, until an attempt succeeds, and isn't attempted again after that.
-- If an action's retry is due, `roll` attempts its longest-waiting report, whatever happens to the other
-  actions. That report is then delivered, or `roll` returns a failure for it.
-- A round of retries takes an action's reports in turn, up to `retries_per_roll`, the first failure or
-  the end of its time. A failed one goes to the back, and retries pause for `retry_delay`. A new
-  interval never puts off a retry that's already planned.
+- Each action gets a first attempt at each closed interval, in order, whatever has failed before. If that
+  fails, the report waits in the action's queue, unchanged, until a retry succeeds. A report isn't
+  attempted again after a success.
+- If an action's retry is due, `roll` attempts the first report in its queue, even if other actions
+  fail. That report is then delivered, or `roll` returns a failure for it.
+- A round of retries goes through the queue in order, and stops at `retries_per_roll`, at a failure or at
+  a deadline. A report that fails goes to the back, and retries pause for `retry_delay`. A new interval
+  never puts off a retry that's already planned.
 - `pending()` lists every waiting report of every action, under that action's name, and nothing else.
 - A text from `save` is resumed exactly when the site is the same but for leaving out some detectors
   (not all), the time isn't before the save's, the actions' names are distinct, and no action with
@@ -215,18 +216,23 @@ These are proved of the calls above, for every call that returns or fails.
   reports that were waiting under its name, unchanged and in order, with their planned retry, and no others.
   All of that holds when detectors are retired too.
 - The resumed Roller has the site that it was given, and the detectors that were left out are retired at
-  the resume's time. One that was retired earlier keeps its time, for as long as that can matter.
+  the resume's time. Later restarts don't change when a detector's silence stopped counting.
 - `Roller.resume` never panics, whatever the text, and its refusals come in the order above.
 
-The proofs stop at the call of your action. They assume that it doesn't itself roll another Roller, and
-they say nothing about what the receiver stores, or how long anything takes.
+The proofs have these limits:
+- They take every time that you give on trust, including the stamps on messages.
+- They don't cover what a Roller did after its last save. A crash loses the vehicles counted since then,
+  and an interval may be closed and sent again.
+- They stop at the call of your action, and assume that it doesn't itself roll another Roller. They say
+  nothing about what the receiver stores, or how long anything takes, or whether `roll` returns at all.
 
 ## What's only tested
-- That an attempt gives the report to the action, stops it at its `timeout`, and counts a failure, a
-  timeout, a cancel or a panic as failed. So it's only tested that `roll` survives a panic.
+- That an attempt gives the report to the action, ends its waits at its `timeout`, and counts a failure, a
+  timeout, a cancel or a panic as failed. So it's only tested that `roll` survives a panic. The timeout
+  doesn't stop an action that's stuck in a computation or in `Console.print` (see REVIEWS.md).
 - That `roll` makes just one round of retries for each action, after the new intervals, and returns every
   failed attempt with its error.
-- That a round's time ends when the next interval comes due, so that a backlog doesn't hold it back.
+- That a round's deadline is when the next interval comes due, so that a backlog doesn't hold it back.
 - Which fault of a site, or which repeated name, is given as the reason, and that the action named as
   left out is the first.
 - That a text which is cut short or changed is found to be damaged. It carries its size and a CRC-32,
