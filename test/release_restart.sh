@@ -1,0 +1,11 @@
+#!/bin/sh
+# README.md's restart program can be proved and released from a project of its own.
+
+set -e
+. test/callers.sh
+
+readme_program 2 > "$projects/restart.stet"
+new_caller "$projects/restart.stet"
+stet prove
+stet release
+test -x out/main
