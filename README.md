@@ -5,7 +5,8 @@ heartbeats had a gap, or counting started late or was interrupted, the interval 
 so a dead loop isn't taken for an empty road. You can save its state, and resume it after a restart.
 
 Add it with `stet add DIR traffic/roller`, where DIR is this folder. Then write `may use Clock, tasks` below
-its entry in your package.stet, which it needs to run and time uploads.
+its entry in your package.stet, which it needs to run and time uploads. For a program below,
+`stet needs src/main.stet --fix` adds what it accesses to your own limits, and `stet release` ships it.
 
 demo/main.stet replays an hour with a dropout and a retry. This program posts one interval to the
 address in AGENCY_URL, with the token in AGENCY_TOKEN, once your own limits allow those:
@@ -243,6 +244,8 @@ The proofs have these limits:
 - That a dropout for silence names its detectors in the site's order, with a retired one in its old place.
 - The order of `pending()`, the defaults, `interval_length` and the JSON.
 - That a program which copies a Roller doesn't compile.
+- That a program in another project can be released, which proves again the claims that it relies on.
+  slow/release_callers.sh tries several. Run it after changing a claim, or the code under one.
 
 The tests include comparisons of the counts and of three actions' uploads with plain models, through
 restarts too, uploads under simulated network faults, a year of ten million detections, and retiring half

@@ -117,16 +117,23 @@ spec fn Roller.is_resumed_from(
   actions: [Upload],
 ) -> Bool {
   @counter.is_resumed_from(save.counter, site, save.at, now)
-    and @uploaders.size == actions.size
-    and every at, uploader in @uploaders {
-      identical(uploader.upload, actions[at])
-        and uploader.first == @counter.oldest
-        and if save.uploaders.get(actions[at].name) is some(saved) {
-          uploader.is_restored_from(saved)
-        } else {
-          uploader.waiting.size == 0
-        }
-    }
+    and @has_uploaders_from(save.uploaders, actions)
+}
+
+spec fn Roller.has_uploaders_from(
+  self,
+  backlogs: Map<Text, SavedUploader>,
+  actions: [Upload],
+) -> Bool {
+  @uploaders.size == actions.size and every at, uploader in @uploaders {
+    identical(uploader.upload, actions[at])
+      and uploader.first == @counter.oldest
+      and if backlogs.get(actions[at].name) is some(saved) {
+        uploader.is_restored_from(saved)
+      } else {
+        uploader.waiting.size == 0
+      }
+  }
 }
 
 // JSON reads back as a copy, which is as good as the original.

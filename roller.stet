@@ -12,7 +12,7 @@ import ./counters { Counter }
 import ./intervals
 import ./saves { Save }
 import ./tallies
-import ./uploads { Uploader }
+import ./uploads { SavedUploader, Uploader, is_backlog }
 
 pub type Site = counters.Site
 pub type SetupError = counters.SetupError
@@ -145,6 +145,7 @@ pub fn Roller.resume(text: [u8], site: Site, now: Moment, actions: [Upload]) -> 
   _ = Roller.new(site, site.origin, actions)
 
   save = Save.read(text) else fail ResumeError.damaged
+  spec as_read = save
   var counter = Counter.restore(save.counter) else fail ResumeError.damaged
   if not save.uploaders.all((_, saved) => saved.fits_before(counter.oldest)) {
     fail ResumeError.damaged
@@ -162,7 +163,24 @@ pub fn Roller.resume(text: [u8], site: Site, now: Moment, actions: [Upload]) -> 
 
   counter.add_time_down(save.at, now)
   counter.shrink_to(site, now)
-  uploaders = actions.map(upload => match save.uploaders.get(upload.name) {
+
+  // A caller's release has to prove this function again, and only finds the proof in short steps.
+  prove counter.is_resumed_from(as_read.counter, site, as_read.at, now)
+  Roller.restore(counter, save.uploaders, actions)
+}
+
+// Gives each action what was saved under its name.
+fn Roller.restore(
+  take counter: Counter,
+  backlogs: Map<Text, SavedUploader>,
+  actions: [Upload],
+) -> Roller {
+  proved require has_distinct_names(actions)
+  proved require every _, saved in backlogs { is_backlog(saved.waiting, counter.oldest) }
+
+  claim identical(result.counter, old counter) and result.has_uploaders_from(backlogs, actions)
+
+  uploaders = actions.map(upload => match backlogs.get(upload.name) {
     some(saved) => Uploader.restore(upload, counter.oldest, saved)
     none => Uploader.new(upload, counter.oldest)
   })
