@@ -1,7 +1,7 @@
 // Checks on the real clock that an attempt ends at its timeout. A test's clock stands still while
 // an action computes, so no test could.
 
-import roller { Report, Roller, Site, Upload }
+import roller { Detection, Pending, Report, Roller, Site, Upload }
 import tasks
 
 const eight_am = Moment.epoch() + 8h
@@ -78,7 +78,79 @@ fn check_busy_action() {
   })
 }
 
+// The ways in which an action can outlast a timeout of 100ms.
+type Overrun =
+  | waits
+  | loops
+  | waits_and_loops
+  | loops_after_its_wait_ends
+  | loops_and_yields
+  | loops_in_tasks
+  | loops_in_isolation
+  | loops_under_its_own_limit
+  | returns_just_late
+
+fn overrun(way: Overrun) {
+  match way {
+    :waits => { _ = tasks.sleep(1h) }
+    :loops => compute_for_ever()
+    :waits_and_loops => if tasks.sleep(80ms) is :woke { compute_for_ever() }
+    :loops_after_its_wait_ends => if tasks.sleep(1h) is not :woke { compute_for_ever() }
+    :loops_and_yields => {
+      while tasks.yield_now() { compute_for(5ms) }
+      compute_for_ever()
+    }
+    :loops_in_tasks => tasks.each_index(8, _ => compute_for_ever())
+    :loops_in_isolation => tasks.isolated(() => compute_for_ever()) catch tasks.StopReport(_) {}
+    :loops_under_its_own_limit => tasks.limit_waits(1h, () => compute_for_ever())
+    :returns_just_late => compute_for(120ms)
+  }
+}
+
+// However an attempt overruns, first or retried, it's a timeout that costs nothing but that time.
+fn check_overrun(way: Overrun) {
+  with Agency = Received {} {
+    roller.run(() => {
+      slow = Upload { name: "slow", send: _ => overrun(way), timeout: 100ms }
+      good = Upload { name: "good", send: report => Agency.store(report) }
+      var counts = Roller.new(site, eight_am, [slow, good]), closed = List<Report>()
+      for minute in 0..30 {
+        at = eight_am + 1m * minute
+        counts.heartbeat("north", at)
+        counts.detect(Detection { detector: "north", lane: 1, class: "car", at })
+      }
+
+      // These make a first attempt, a retry, and one of each.
+      for (minute, attempts) in [(15, 1), (16, 1), (30, 2)] {
+        started = Clock.monotonic()
+        rollover = counts.roll(eight_am + 1m * minute)
+        check("{way} ends within a second", Clock.monotonic() - started < 1.1s * attempts)
+        check(
+          "{way} is a timeout",
+          rollover.failures.map(failure => "{failure.upload}: {failure.error}")
+            == List<Text>.filled(attempts, "slow: the upload timed out or was canceled"),
+        )
+
+        closed.append(rollover.closed)
+      }
+
+      check(
+        "{way} loses no count",
+        closed.count(report => report.outcome is :complete(tally) and tally.total == 15) == 2,
+      )
+
+      check(
+        "{way} loses no report",
+        counts.pending() == closed.reversed().map(report => Pending { upload: "slow", report }),
+      )
+
+      check("{way} holds back no other action", Agency.numbers() == [32, 33])
+    })
+  }
+}
+
 fn main() {
+  for way in Overrun.all { check_overrun(way) }
   check_stuck_action()
   check_wait_and_loop()
   check_busy_action()
