@@ -19,8 +19,9 @@
    succeeded.
 7. A failed upload is kept until it succeeds, and later intervals and other actions never wait for that.
    Once a new interval is due, it waits for at most one retry of each action.
-8. An action that fails, times out or panics never loses a count or a waiting report, unless it panics
-   in an `atomic` block or in a method that edits a shared value. Stet ends the whole program there.
+8. An action that fails, is cut off or panics never loses a count or a waiting report, and the other
+   actions still get theirs, unless it panics in an `atomic` block or in a method that edits a shared
+   value. Stet ends the whole program there.
 9. Every vehicle accepted before a save is counted just once after the resume, and every report that
    was waiting is still waiting, unchanged.
 10. An interval is complete only if no time down overlapped it or its grace period while it was open.
@@ -37,7 +38,11 @@ closed or was delivered after the save is closed or delivered again.
 - An upload runs "once" in that it stops at its first success.
 - Silence is measured from the last heartbeat, even one in an earlier interval. If it's still within the
   threshold at a rollover, it flags only the later interval. Uploads don't wait for the next heartbeat.
-- Attempts run one at a time, so an action that hangs delays the others by its timeouts.
+- Attempts run one at a time. One that's waiting or computing at its timeout ends within a second, unless
+  it can't be cut off: in a blocking call, such as a print to a stalled pipe, an `atomic` block, a shared
+  value's edit, a cleanup or `tasks.uncanceled`, or computing in JavaScript. That one delays the others for
+  as long as it takes.
+- An attempt that returns after its timeout has failed, even if it sent the report.
 - Only heartbeats show that a detector is alive. Detections don't, since a faulty loop can chatter.
 - A gap of exactly the threshold isn't a dropout.
 - One silent detector makes the whole interval a dropout, for all lanes.
@@ -55,9 +60,9 @@ closed or was delivered after the save is closed or delivered again.
   negative grace period, or if its first interval would start before the earliest Moment. Failing those,
   it's refused for a threshold of fifteen minutes or more.
 - If several actions' names are repeated, the reason gives the first to be used a second time.
-- An attempt that Stet stops without a panic, as at the memory limit, has failed, with an error that
-  gives the reason.
-- An action that times out and then panics is reported as having panicked.
+- An attempt that's cut off has the error of any timeout. One that Stet stops for another reason, as at the
+  memory limit, has failed with an error that gives the reason.
+- An action that times out, and panics before it's cut off, is reported as having panicked.
 - Retries never give up. A report that fails again goes behind the others that are waiting.
 - A failed first attempt starts a pause only if none of that action's reports was waiting. Otherwise
   the planned retry stands, so the new report may be retried sooner, even in the same roll.

@@ -81,11 +81,17 @@ where `partial` has the vehicles that were detected anyway.
 - A silence within `gap_threshold` isn't flagged. A threshold of fifteen minutes or more is refused.
 - A silence that's still within the threshold at a rollover flags only the later interval, and uploads
   don't wait for the next heartbeat. So a complete interval may end in up to one threshold of silence.
-- `roll` waits for the actions, one at a time, so one that hangs delays the others by its timeouts. After
-  a day with no roll, that's up to 48 minutes with the defaults.
-- An attempt fails if it's still waiting after its Upload's `timeout` (30s). Retries then pause for
-  `retry_delay` (1m), counted from that roll's `now`, so keep it longer than all the actions' timeouts
-  together.
+- `roll` waits for the actions, one at a time, so one that's cut off delays the others by its timeouts.
+  After a day with no roll, that's about 48 minutes with the defaults.
+- An attempt fails if it's still waiting or computing after its Upload's `timeout` (30s), and it's cut off
+  within a second. Retries then pause for `retry_delay` (1m), counted from that roll's `now`, so keep it
+  longer than all the actions' timeouts together.
+- **Some attempts can't be cut off,** and hold up `roll` for as long as they take, even for ever. One that
+  ends late has still failed. So keep these out of your action:
+  - A call that blocks: `Console.print` or `Log.line` to a stalled pipe, or most calls on files if the disk
+    is stuck. Print with `io.write_stdout`, and put file calls in `cores.without_blocking`.
+  - Long work in an `atomic` block, a method that edits a shared value, a cleanup or `tasks.uncanceled`.
+  - A long computation in a JavaScript build. The same goes for `stet test`, whose clock then stands still.
 - Each roll makes at most `retries_per_roll` (10) retries for each action. It stops at a failure, and
   makes just one for each action once the next interval has come due.
 - First attempts are in interval order, but a retried interval may arrive after later ones.
@@ -228,9 +234,8 @@ The proofs have these limits:
   nothing about what the receiver stores, or how long anything takes, or whether `roll` returns at all.
 
 ## What's only tested
-- That an attempt gives the report to the action, ends its waits at its `timeout`, and counts a failure, a
-  timeout, a cancel or a panic as failed. So it's only tested that `roll` survives a panic. The timeout
-  doesn't stop an action that's stuck in a computation or in `Console.print` (see REVIEWS.md).
+- That an attempt gives the report to the action, is cut off at its `timeout`, and counts a failure, a
+  timeout, a cancel or a panic as failed. So it's only tested that `roll` survives a panic or a loop.
 - That `roll` makes just one round of retries for each action, after the new intervals, and returns every
   failed attempt with its error.
 - That a round's deadline is when the next interval comes due, so that a backlog doesn't hold it back.

@@ -9,7 +9,7 @@ pub data Upload {
   name: Text,
   send: later fn(Report) fails error.Error,
 
-  // An attempt that's still waiting after this long counts as failed.
+  // An attempt that's still waiting or computing after this long counts as failed.
   timeout: Duration = 30s,
 
   // How long retries pause after a failure. First attempts never pause.
@@ -242,17 +242,28 @@ fn attempt(upload: Upload, report: Report) -> UploadFailure? {
   none
 }
 
+// A deadline only ends waits, so an action that runs on for this long after it is stopped. There's
+// no limit on CPU time, since a caller with one couldn't be built as JavaScript.
+const attempt_limits = tasks.Limits { stop_after_cancel: 250ms }
+
 fn send_in_time(upload: Upload, report: Report) fails error.Error {
-  // Isolated, a panic ends only this attempt. `within` goes inside, to see a cancel of that task.
-  ending = tasks.isolated(() => {
-    tasks.within(upload.timeout, () => upload.send(report))
+  deadline = Clock.monotonic() + upload.timeout
+
+  // Isolated, a panic ends only this attempt. The deadline goes outside, where `attempt_limits` can
+  // see it, and `within` goes inside, to see a cancel of that task.
+  ending = tasks.limit_waits(upload.timeout, () => {
+    tasks.isolated(attempt_limits, () => tasks.within(forever, () => upload.send(report)))
   }) catch tasks.StopReport(stop) {
+    if stop.reason is :canceled and Clock.monotonic() > deadline { fail timeout_error() }
     fail stop_error(stop.reason)
   }
 
-  // An action may ignore an interrupted wait and return as usual, with the report unsent.
-  if ending is :cut_short(_) { fail error.new(504, "the upload timed out or was canceled") }
+  // An action may ignore an interrupted wait and return as usual, with the report unsent. It may
+  // also return late without having waited.
+  if ending is :cut_short(_) or Clock.monotonic() > deadline { fail timeout_error() }
 }
+
+fn timeout_error() -> error.Error { error.new(504, "the upload timed out or was canceled") }
 
 // The outcome is unknown, since the action may have sent the report before it was stopped.
 fn stop_error(reason: tasks.StopReason) -> error.Error {
