@@ -44,6 +44,9 @@ pub unique type Roller { counter: Counter, uploaders: List<Uploader> }
     every earlier in 0..at { @uploaders[earlier].upload.name != uploader.upload.name }
   }
 
+  // If an interval's uploads could take as long as it does, a working action might never catch up.
+  claim @uploaders.sum(uploader => uploader.upload.timeout.micros()) < 15m.micros()
+
 // What one call of `roll` did.
 pub data Rollover { closed: List<Report>, failures: List<UploadFailure> }
 
