@@ -29,6 +29,7 @@
 11. A Roller that's resumed at the save's time, with the same site and actions, behaves exactly as if it
     had never stopped.
 12. Retiring a detector loses no vehicle that was accepted, and changes no waiting report.
+13. A Roller's actions have timeouts that add up to less than fifteen minutes.
 
 A resumed Roller forgets what was done after its save, so these rules don't cover that. An interval that
 closed or was delivered after the save is closed or delivered again.

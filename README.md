@@ -61,7 +61,7 @@ where `partial` has the vehicles that were detected anyway.
 | Call | What it does |
 |-|-|
 | `roller.run(work)` | Runs the code that makes and uses a Roller. Upload actions can't be kept outside it. |
-| `Roller.new(site, now, uploads)` | Starts with the interval that `now` belongs to. It fails if the site is faulty, or else if two actions have exactly the same name. |
+| `Roller.new(site, now, uploads)` | Starts with the interval that `now` belongs to. It fails if the site is faulty, or else if two actions have exactly the same name, or else if their timeouts add up to fifteen minutes or more. |
 | `detect(detection)` | Counts a vehicle. It fails if the detector is unknown, or the interval is no longer open. |
 | `heartbeat(detector, at)` | Records that a detector was alive. It fails if the detector is unknown. |
 | `roll(now)` | Closes and uploads the intervals that are due, and then retries. It returns the closed reports and the failed attempts. |
@@ -86,6 +86,9 @@ where `partial` has the vehicles that were detected anyway.
 - An attempt fails if it's still waiting or computing after its Upload's `timeout` (30s), and it's cut off
   within a second. Retries then pause for `retry_delay` (1m), counted from that roll's `now`, so keep it
   longer than all the actions' timeouts together.
+- The actions' timeouts have to add up to less than fifteen minutes, so at most 29 can have the default.
+  Keep the total far lower. If it's just under the limit, receivers that hang can still delay the other
+  actions' reports by hours.
 - **Some attempts can't be cut off,** and hold up `roll` for as long as they take, even for ever. One that
   ends late has still failed. So keep these out of your action:
   - A call that blocks: `Console.print` or `Log.line` to a stalled pipe, or most calls on files if the disk
@@ -157,8 +160,8 @@ The text's size depends on what's open and waiting, and not on how long the Roll
 - If you can replay every message since the save, resume at the save's time, and replay them. There's
   then no time down. Store that time with the text.
 
-`Roller.resume` fails with a SetupError for a faulty site or a repeated name, as `Roller.new` does. After
-those, it fails with the first ResumeError that applies:
+`Roller.resume` fails with a SetupError for a faulty site, a repeated name or too long a total of timeouts,
+as `Roller.new` does. After those, it fails with the first ResumeError that applies:
 
 | Reason | When |
 |-|-|
@@ -186,9 +189,10 @@ a site that lists it again is refused. Leaving one out by mistake retires it too
 ## What's proved
 These are proved of the calls above, for every call that returns or fails.
 - Every timestamp belongs to exactly one interval, found by floor division from the origin.
-- `Roller.new` refuses just the sites that NOTES.md lists, and actions that share a name. It blames the
-  names only if the site is sound. Otherwise it keeps the site and the actions as they were given, and
-  starts with the interval that `now` belongs to.
+- `Roller.new` refuses just the sites that NOTES.md lists, actions that share a name, and timeouts that
+  add up to fifteen minutes or more, in that order. Otherwise it keeps the site and the actions as they were
+  given, and starts with the interval that `now` belongs to.
+- Every Roller's timeouts add up to less than fifteen minutes, whether it was started or resumed.
 - A detection is accepted exactly when its detector is listed and its interval is open, and a heartbeat
   exactly when its detector is listed. Each is recorded as it was given. A refused one gets the right
   reason, and changes nothing.
@@ -216,8 +220,8 @@ These are proved of the calls above, for every call that returns or fails.
   never puts off a retry that's already planned.
 - `pending()` lists every waiting report of every action, under that action's name, and nothing else.
 - A text from `save` is resumed exactly when the site is the same but for leaving out some detectors
-  (not all), the time isn't before the save's, the actions' names are distinct, and no action with
-  waiting reports is left out.
+  (not all), the time isn't before the save's, the actions' names are distinct, their timeouts add up to
+  less than fifteen minutes, and no action with waiting reports is left out.
 - The resumed Roller has the same open intervals with the same counts, every heartbeat that can still
   matter, and any late start or earlier time down. It has the actions as they were given. Each has the
   reports that were waiting under its name, unchanged and in order, with their planned retry, and no others.

@@ -36,6 +36,7 @@ pub type SetupError =
   | negative_grace
   | start_too_early
   | duplicate_upload(Text)
+  | timeouts_too_long
 
 SetupError is Shown {
   fn text(self) -> Text {
@@ -47,6 +48,8 @@ SetupError is Shown {
       :negative_grace => "the grace period can't be negative"
       :start_too_early => "the first interval would start before the earliest Moment"
       :duplicate_upload(name) => "two upload actions are named {name}"
+      :timeouts_too_long =>
+        "the upload actions' timeouts have to add up to less than fifteen minutes"
     }
   }
 }

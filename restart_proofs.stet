@@ -17,8 +17,10 @@ internal fn Roller.restarted(
   spec is_site_allowed =
     site == @counter.site or (site.detectors.size > 0 and site.is_part_of(@counter.site))
 
+  spec are_actions_allowed = has_distinct_names(actions) and has_short_timeouts(actions)
+
   claim succeeds
-    == (is_site_allowed and stopped <= now and has_distinct_names(actions) and has_every_debtor)
+    == (is_site_allowed and stopped <= now and are_actions_allowed and has_every_debtor)
 
   // No vehicle is lost or counted twice, and no silence or time down is forgotten.
   claim if succeeds { result.counter.carries_on_from(@counter, site, stopped, now) }

@@ -74,9 +74,12 @@ pub fn run<R: Owned, E>(work: scope fn() -> R fails E) -> R fails E { runs.keepi
 pub fn Roller.new(take site: Site, now: Moment, take actions: List<Upload>) -> Roller
     fails SetupError {
   spec is_usable = (old site).is_usable_at(now)
+  spec is_named = has_distinct_names(old actions)
 
-  claim succeeds == (is_usable and has_distinct_names(old actions))
-  claim (fails :duplicate_upload(_)) == (is_usable and not has_distinct_names(old actions))
+  claim succeeds == (is_usable and is_named and has_short_timeouts(old actions))
+  claim (fails :duplicate_upload(_)) == (is_usable and not is_named)
+  claim (fails :timeouts_too_long)
+    == (is_usable and is_named and not has_short_timeouts(old actions))
   claim if succeeds { result.counter.is_new(old site, now) }
   claim if succeeds { result.uploaders.size == old actions.size }
   claim if succeeds {
@@ -88,24 +91,49 @@ pub fn Roller.new(take site: Site, now: Moment, take actions: List<Upload>) -> R
   }
 
   counter = Counter.new(site, now)
-  var uploaders = List<Uploader>(), names = Set<Text>()
-  for at, upload in take actions {
+  check_names(actions)
+  check_timeouts(actions)
+  uploaders = actions.map(upload => Uploader.new(upload, counter.oldest))
+  Roller { counter, uploaders }
+}
+
+fn check_names(actions: [Upload]) fails SetupError {
+  claim if has_distinct_names(actions) { succeeds } else { fails :duplicate_upload(_) }
+
+  var names = Set<Text>()
+  for at, upload in actions {
     invariant every name: Text {
-      names.has(name) == any earlier in 0..at { (old actions)[earlier].name == name }
+      names.has(name) == any earlier in 0..at { actions[earlier].name == name }
     }
 
     if names.has(upload.name) { fail :duplicate_upload(upload.name) }
     names.add(upload.name)
-    uploaders.push(Uploader.new(upload, counter.oldest))
+  }
+}
+
+fn check_timeouts(actions: [Upload]) fails SetupError {
+  claim if has_short_timeouts(actions) { succeeds } else { fails :timeouts_too_long }
+
+  // A sum of Durations stops at the longest one, so it can't overflow.
+  var total = 0s
+  for at, upload in actions {
+    invariant total.micros() == min(actions[..at].sum(each => each.timeout.micros()), 1 << 60)
+    invariant total >= 0s
+
+    total += upload.timeout
   }
 
-  Roller { counter, uploaders }
+  if total >= interval_length { fail :timeouts_too_long }
 }
 
 spec fn has_distinct_names(actions: [Upload]) -> Bool {
   every at, upload in actions {
     every earlier in 0..at { actions[earlier].name != upload.name }
   }
+}
+
+spec fn has_short_timeouts(actions: [Upload]) -> Bool {
+  actions.sum(upload => upload.timeout.micros()) < 15m.micros()
 }
 
 // Returns a text to store, for `Roller.resume`. Hand over the messages that had arrived by `now`
@@ -130,6 +158,8 @@ pub fn Roller.resume(text: [u8], site: Site, now: Moment, actions: [Upload]) -> 
   claim never panics
   claim if not (site.is_usable_at(site.origin) and has_distinct_names(actions)) {
     fails SetupError(_)
+  } else if not has_short_timeouts(actions) {
+    fails SetupError.timeouts_too_long
   } else if Save.read(text) is some(save) and save.fits() {
     if not site.is_part_of(save.counter.site) {
       fails ResumeError.different_site
@@ -144,7 +174,7 @@ pub fn Roller.resume(text: [u8], site: Site, now: Moment, actions: [Upload]) -> 
     fails ResumeError.damaged
   }
 
-  // This only checks the site and the names. The origin is a start that's never too early.
+  // This only checks the site and the actions. The origin is a start that's never too early.
   _ = Roller.new(site, site.origin, actions)
 
   save = Save.read(text) else fail ResumeError.damaged
@@ -178,7 +208,7 @@ fn Roller.restore(
   backlogs: Map<Text, SavedUploader>,
   actions: [Upload],
 ) -> Roller {
-  proved require has_distinct_names(actions)
+  proved require has_distinct_names(actions) and has_short_timeouts(actions)
   proved require every _, saved in backlogs { is_backlog(saved.waiting, counter.oldest) }
 
   claim identical(result.counter, old counter) and result.has_uploaders_from(backlogs, actions)

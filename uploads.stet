@@ -9,7 +9,8 @@ pub data Upload {
   name: Text,
   send: later fn(Report) fails error.Error,
 
-  // An attempt that's still waiting or computing after this long counts as failed.
+  // An attempt that's still waiting or computing after this long counts as failed. All the actions'
+  // timeouts have to add up to less than fifteen minutes.
   timeout: Duration = 30s,
 
   // How long retries pause after a failure. First attempts never pause.
