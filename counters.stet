@@ -651,6 +651,11 @@ pub spec fn Counter.is_due(self, number: Int, now: Moment) -> Bool {
   now.micros() >= start_micros(@site.origin, number + 1) + @site.grace.micros()
 }
 
+// When the oldest open interval is due to close, in microseconds since 1970.
+pub spec fn Counter.due_micros(self) -> Int {
+  start_micros(@site.origin, @oldest + 1) + @site.grace.micros()
+}
+
 // Whether an interval is recorded as having been overlapped by time down.
 pub spec fn Counter.was_interrupted(self, number: Int) -> Bool { is_in_any(@interrupted, number) }
 

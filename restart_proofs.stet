@@ -138,6 +138,14 @@ spec fn Roller.has_uploaders_from(
   }
 }
 
+proof fn timeouts_are_kept(actions: [Upload], uploaders: [Uploader]) {
+  require uploaders.size == actions.size
+  require every at, uploader in uploaders { uploader.upload.timeout == actions[at].timeout }
+
+  claim uploaders.sum(uploader => uploader.upload.timeout.micros())
+    == actions.sum(upload => upload.timeout.micros())
+}
+
 // JSON reads back as a copy, which is as good as the original.
 proof fn copies_are_saves(roller: Roller, save: Save, read_back: Save?) {
   require json.is_copy(read_back, save) and save.fits() and roller.is_saved_as(save)

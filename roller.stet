@@ -47,6 +47,9 @@ pub unique type Roller { counter: Counter, uploaders: List<Uploader> }
   // If an interval's uploads could take as long as it does, a working action might never catch up.
   claim @uploaders.sum(uploader => uploader.upload.timeout.micros()) < 15m.micros()
 
+  // No report waits on a delay that its action no longer has.
+  claim every uploader in @uploaders { uploader.retries_soon_after(@counter.due_micros()) }
+
 // What one call of `roll` did.
 pub data Rollover { closed: List<Report>, failures: List<UploadFailure> }
 
@@ -94,6 +97,7 @@ pub fn Roller.new(take site: Site, now: Moment, take actions: List<Upload>) -> R
   check_names(actions)
   check_timeouts(actions)
   uploaders = actions.map(upload => Uploader.new(upload, counter.oldest))
+  proof timeouts_are_kept(actions, uploaders)
   Roller { counter, uploaders }
 }
 
@@ -218,6 +222,7 @@ fn Roller.restore(
     none => Uploader.new(upload, counter.oldest)
   })
 
+  proof timeouts_are_kept(actions, uploaders)
   Roller { counter, uploaders }
 }
 

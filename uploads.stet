@@ -280,6 +280,11 @@ pub spec fn Uploader.is_retry_due(self, now: Moment) -> Bool {
   @waiting.size > 0 and not (@retry_at is some(due) and now < due)
 }
 
+// Whether any planned retry is at most the action's delay after this time, in microseconds.
+pub spec fn Uploader.retries_soon_after(self, time: Int) -> Bool {
+  if @retry_at is some(planned) { planned.micros() <= time + @upload.retry_delay.micros() }
+}
+
 pub spec fn Uploader.is_same_action(self, other: Uploader) -> Bool {
   identical(@upload, other.upload) and @first == other.first and identical(@carried, other.carried)
 }

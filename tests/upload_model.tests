@@ -141,7 +141,14 @@ fn uploads_for(queues: [Queue]) -> List<Upload> {
 }
 
 // Saves and resumes the Roller, and returns the minute at which it resumed.
-fn restart(edit counts: Roller, edit queues: List<Queue>, minute: Int, change: Restart) -> Int {
+// `due` is the minute at which the oldest open interval closes.
+fn restart(
+  edit counts: Roller,
+  edit queues: List<Queue>,
+  minute: Int,
+  due: Int,
+  change: Restart,
+) -> Int {
   resumed = minute + (change.minutes_down else 0)
   now = origin + 1m * resumed
   earlier = Agency.attempts.size
@@ -158,7 +165,8 @@ fn restart(edit counts: Roller, edit queues: List<Queue>, minute: Int, change: R
     )
   }
 
-  queues.push(Queue { ..moved, settings: change.settings })
+  resumes = min(moved.resumes, due + change.settings.delay)
+  queues.push(Queue { ..moved, settings: change.settings, resumes })
   counts = Roller.resume(text, site, now, uploads_for(queues))
   expect Agency.attempts.size == earlier
   resumed
@@ -189,7 +197,8 @@ test "uploads agree with the model, and each is stored once in the end" (
         :set_one(action, health) => Agency.health[Int(action)] = health
         :set_all(health) => Agency.health = [health, health, health]
         :restart(change) => {
-          minute = restart(edit counts, edit queues, minute, change)
+          due = first_minute + 15 * (closed.size + 1)
+          minute = restart(edit counts, edit queues, minute, due, change)
           latest = max(latest, minute)
         }
       }
