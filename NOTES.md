@@ -30,6 +30,8 @@
     had never stopped.
 12. Retiring a detector loses no vehicle that was accepted, and changes no waiting report.
 13. A Roller's actions have timeouts that add up to less than fifteen minutes.
+14. No retry is planned for later than when the oldest open interval is due to close, plus the delay that
+    its action has now.
 
 A resumed Roller forgets what was done after its save, so these rules don't cover that. An interval that
 closed or was delivered after the save is closed or delivered again.
@@ -71,7 +73,7 @@ closed or was delivered after the save is closed or delivered again.
 - Resuming never refuses a site for starting too early, since the first interval is the saved one.
 - A save's time is taken on trust, even if it's before an earlier roll, save or resume.
 - After a resume, actions run in the order that they're now given, and that's the next save's order.
-- A new `retry_delay` doesn't move a retry that was planned before the save.
+- A longer `retry_delay` doesn't put off a retry that was planned before the save.
 - An action that's left out of a resume is forgotten. If it comes back in a later one, it's new.
 - A dropout for silence names its detectors in the site's order, with a retired one where it used to be.
 - A retired detector's silence is judged by the heartbeats that were handed over before the save. One

@@ -155,6 +155,8 @@ The text's size depends on what's open and waiting, and not on how long the Roll
 - Actions are matched by name, and take the settings that they're now given. Each keeps its waiting
   reports and its planned retry. One with a new name begins with the oldest open interval, and one with
   nothing waiting may be left out.
+- To correct a `retry_delay` that was too long, resume with a shorter one. A planned retry is brought
+  forward, if need be, to when the oldest open interval is due to close, grace included, plus the new delay.
 - What a Roller did after its last save is forgotten. So after a crash an interval may be sent again,
   perhaps as a dropout, and a receiver should keep the first report that it gets for each.
 - If you can replay every message since the save, resume at the save's time, and replay them. There's
@@ -224,8 +226,11 @@ These are proved of the calls above, for every call that returns or fails.
   less than fifteen minutes, and no action with waiting reports is left out.
 - The resumed Roller has the same open intervals with the same counts, every heartbeat that can still
   matter, and any late start or earlier time down. It has the actions as they were given. Each has the
-  reports that were waiting under its name, unchanged and in order, with their planned retry, and no others.
-  All of that holds when detectors are retired too.
+  reports that were waiting under its name, unchanged and in order, and no others. All of that holds when
+  detectors are retired too.
+- No retry is ever planned for later than when the oldest open interval is due, plus its action's delay.
+  A resume brings a later one forward to that time, and moves no other. So it moves none unless the action's
+  delay is now shorter.
 - The resumed Roller has the site that it was given, and the detectors that were left out are retired at
   the resume's time. Later restarts don't change when a detector's silence stopped counting.
 - `Roller.resume` never panics, whatever the text, and its refusals come in the order above.

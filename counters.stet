@@ -372,6 +372,13 @@ pub fn Counter.add_time_down(edit self, stopped: Moment, resumed: Moment) {
   if first <= last { @interrupted.push_unique(Span { first, last }) }
 }
 
+// When the oldest open interval is due to close, or the latest Moment if that's sooner.
+pub fn Counter.due_at(self) -> Moment {
+  claim result.micros() == min(@due_micros(), 1 << 59)
+
+  @start + interval_length + @site.grace
+}
+
 // How long it is until the oldest open interval can be closed.
 pub fn Counter.time_until_due(self, now: Moment) -> Duration {
   claim (result <= 0s) == @is_due(@oldest, now)

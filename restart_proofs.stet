@@ -25,17 +25,20 @@ internal fn Roller.restarted(
   // No vehicle is lost or counted twice, and no silence or time down is forgotten.
   claim if succeeds { result.counter.carries_on_from(@counter, site, stopped, now) }
 
-  // Every report that was waiting is still waiting, unchanged, for the same action and retry.
+  // Every report that was waiting is still waiting, unchanged, for the same action. Its retry is
+  // brought forward only if the action's delay is now shorter.
   claim if succeeds {
     every before in @uploaders {
-      before.waiting.size == 0 or any after in result.uploaders { after.carries_on_from(before) }
+      before.waiting.size == 0
+        or any after in result.uploaders { after.carries_on_from(before, @counter.due_micros()) }
     }
   }
 
   // No other report is waiting, so none that was delivered is sent again.
   claim if succeeds {
     every after in result.uploaders {
-      after.waiting.size == 0 or any before in @uploaders { after.carries_on_from(before) }
+      after.waiting.size == 0
+        or any before in @uploaders { after.carries_on_from(before, @counter.due_micros()) }
     }
   }
 
@@ -71,23 +74,39 @@ proof fn resumes_carry_on(
   claim read_back is some(save)
     and after.counter.carries_on_from(before.counter, site, save.at, now)
   claim every earlier in before.uploaders {
-    earlier.waiting.size == 0 or any later in after.uploaders { later.carries_on_from(earlier) }
+    earlier.waiting.size == 0 or any later in after.uploaders {
+      later.carries_on_from(earlier, before.counter.due_micros())
+    }
   }
 
   claim every later in after.uploaders {
-    later.waiting.size == 0 or any earlier in before.uploaders { later.carries_on_from(earlier) }
+    later.waiting.size == 0 or any earlier in before.uploaders {
+      later.carries_on_from(earlier, before.counter.due_micros())
+    }
   }
 
   save = read_back else return
   counters.resumes_carry_on(before.counter, save.counter, after.counter, site, save.at, now)
+  prove after.counter.due_micros() == before.counter.due_micros()
   prove every later in after.uploaders {
-    if save.uploaders.get(later.upload.name) is some(saved) { later.is_restored_from(saved) }
+    if save.uploaders.get(later.upload.name) is some(saved) {
+      later.is_restored_from(saved, before.counter.due_micros())
+    }
   }
 
   prove every earlier in before.uploaders {
     every later in after.uploaders {
-      if later.upload.name == earlier.upload.name { later.carries_on_from(earlier) }
+      if later.upload.name == earlier.upload.name {
+        later.carries_on_from(earlier, before.counter.due_micros())
+      }
     }
+  } by {
+    uploads.restores_carry_on(
+      earlier,
+      save.uploaders[earlier.upload.name],
+      later,
+      before.counter.due_micros(),
+    )
   }
 
   prove every earlier in before.uploaders { not is_left_out(earlier.upload.name, save, actions) }
@@ -131,7 +150,7 @@ spec fn Roller.has_uploaders_from(
     identical(uploader.upload, actions[at])
       and uploader.first == @counter.oldest
       and if backlogs.get(actions[at].name) is some(saved) {
-        uploader.is_restored_from(saved)
+        uploader.is_restored_from(saved, @counter.due_micros())
       } else {
         uploader.waiting.size == 0
       }

@@ -156,7 +156,8 @@ pub fn Roller.save(self, now: Moment) -> Text {
 
 // Carries on from a text that `save` returned. Actions are matched by name. An open interval is a
 // dropout if the time from the save up to `now` overlaps it or its grace period. Any detectors that
-// the site leaves out are retired at `now`, for good.
+// the site leaves out are retired at `now`, for good. A planned retry is brought forward, if need
+// be, to when the oldest open interval is due plus its action's new delay.
 pub fn Roller.resume(text: [u8], site: Site, now: Moment, actions: [Upload]) -> Roller
     fails SetupError | ResumeError {
   claim never panics
@@ -218,7 +219,7 @@ fn Roller.restore(
   claim identical(result.counter, old counter) and result.has_uploaders_from(backlogs, actions)
 
   uploaders = actions.map(upload => match backlogs.get(upload.name) {
-    some(saved) => Uploader.restore(upload, counter.oldest, saved)
+    some(saved) => Uploader.restore(upload, counter.oldest, saved, counter.due_at())
     none => Uploader.new(upload, counter.oldest)
   })
 
@@ -308,6 +309,7 @@ pub fn Roller.roll(edit self, now: Moment) -> Rollover uses Clock.monotonic, tas
 
   claim before Uploader.send_new(_, report) { (old @counter).is_true_report(report) }
 
+  spec latest = max(now.micros(), (old @counter).due_micros())
   started = Clock.monotonic()
   var closed = List<Report>(), failures = List<UploadFailure>()
   while @counter.close_next(now) is some(report) {
@@ -321,6 +323,7 @@ pub fn Roller.roll(edit self, now: Moment) -> Rollover uses Clock.monotonic, tas
 
     invariant @uploaders.size == old @uploaders.size
     invariant every at, uploader in @uploaders { uploader.keeps_retry_of((old @uploaders)[at]) }
+    invariant every uploader in @uploaders { uploader.retries_soon_after(latest) }
     invariant every at, uploader in @uploaders {
       identical(uploader.given, (old @uploaders)[at].given + closed)
     }
@@ -335,6 +338,7 @@ pub fn Roller.roll(edit self, now: Moment) -> Rollover uses Clock.monotonic, tas
   }
 
   // Retries come last, and give way to the next interval, so that a new one doesn't wait for them.
+  prove latest <= @counter.due_micros()
   next_due = started + @counter.time_until_due(now)
   spec uploaded = @uploaders
   for at, edit uploader in @uploaders {
@@ -342,6 +346,7 @@ pub fn Roller.roll(edit self, now: Moment) -> Rollover uses Clock.monotonic, tas
       @uploaders[done].has_retried((old @uploaders)[done], now, failures)
     }
 
+    invariant every each in @uploaders { each.retries_soon_after(latest) }
     invariant every rest in at..uploaded.size { identical(@uploaders[rest], uploaded[rest]) }
 
     if uploader.retry(now, next_due) is some(failure) { failures.push(failure) }

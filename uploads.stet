@@ -95,18 +95,26 @@ pub fn SavedUploader.fits_before(self, first: Int) -> Bool {
   true
 }
 
-pub fn Uploader.restore(take upload: Upload, first: Int, saved: SavedUploader) -> Uploader {
+// `due` is when the interval `first` closes. No retry that was planned with this action's delay can
+// be later than that delay after it, so only a delay that has been shortened moves one.
+pub fn Uploader.restore(
+  take upload: Upload,
+  first: Int,
+  saved: SavedUploader,
+  due: Moment,
+) -> Uploader {
   proved require is_backlog(saved.waiting, first)
 
   claim result.first == first and result.next == first and identical(result.upload, old upload)
-  claim result.is_restored_from(saved)
+  claim result.is_restored_from(saved, due.micros())
 
+  latest = due + upload.retry_delay
   Uploader {
     upload,
     first,
     next: first,
     waiting: Deque.of(saved.waiting),
-    retry_at: saved.retry_at,
+    retry_at: saved.retry_at.map(planned => min(planned, latest)),
     carried: proof_only(saved.waiting),
   }
 }
@@ -294,17 +302,38 @@ pub spec fn Uploader.is_saved_as(self, saved: SavedUploader) -> Bool {
   @waiting.items() == saved.waiting and @retry_at == saved.retry_at
 }
 
-pub spec fn Uploader.is_restored_from(self, saved: SavedUploader) -> Bool {
+pub spec fn Uploader.is_restored_from(self, saved: SavedUploader, due: Int) -> Bool {
   identical(@waiting.items(), saved.waiting)
     and identical(@carried, saved.waiting)
-    and @retry_at == saved.retry_at
+    and @has_brought_forward(saved.retry_at, due)
 }
 
-// Whether this has the name, the waiting reports and the planned retry that another had.
-pub spec fn Uploader.carries_on_from(self, before: Uploader) -> Bool {
+// Whether the retry is as it was planned, or at the action's delay after `due` if that's sooner.
+spec fn Uploader.has_brought_forward(self, planned: Moment?, due: Int) -> Bool {
+  if planned is some(before) {
+    @retry_at is some(after)
+      and after.micros() == min(before.micros(), due + @upload.retry_delay.micros())
+  } else {
+    @retry_at is none
+  }
+}
+
+// Whether this has the name, the waiting reports and the planned retry that another had. Only a
+// shorter delay may have brought that retry forward.
+pub spec fn Uploader.carries_on_from(self, before: Uploader, due: Int) -> Bool {
   @upload.name == before.upload.name
     and @waiting.items() == before.waiting.items()
-    and @retry_at == before.retry_at
+    and @has_brought_forward(before.retry_at, due)
+    and (@retry_at == before.retry_at or @upload.retry_delay < before.upload.retry_delay)
+}
+
+pub proof fn restores_carry_on(before: Uploader, saved: SavedUploader, after: Uploader, due: Int) {
+  claim if before.is_saved_as(saved)
+      and before.retries_soon_after(due)
+      and after.is_restored_from(saved, due)
+      and after.upload.name == before.upload.name {
+    after.carries_on_from(before, due)
+  }
 }
 
 // Whether these reports are of intervals before `first`, with no interval twice.

@@ -15,7 +15,8 @@ test "a restored uploader keeps its waiting reports in order, and its planned re
     for number in 0..2 { _ = uploader.send_new(report(number), midnight + 30m) }
     _ = uploader.retry(midnight + 31m, Clock.monotonic() + 1m)
 
-    var restored = Uploader.restore(Upload { name: "city", send: _ => {} }, 2, uploader.save())
+    var restored =
+      Uploader.restore(Upload { name: "city", send: _ => {} }, 2, uploader.save(), midnight + 45m)
     _ = restored.retry(midnight + 32m - 1us, Clock.monotonic() + 1m)
     expect restored.waiting.into_list() == [report(1), report(0)]
     _ = restored.retry(midnight + 32m, Clock.monotonic() + 1m)
