@@ -38,9 +38,12 @@ fn main() {
     for minute in 0..=16 {
       now = start + 1m * minute
 
+      // This stands in for the time that a detector stamped on its messages.
+      stamped = now
+
       // Hand over all the messages that had arrived by `now`, and then roll.
-      counts.heartbeat("north", now) catch e { Log.line("heartbeat refused: {e}") }
-      car = Detection { detector: "north", lane: 1, class: "car", at: now }
+      counts.heartbeat("north", stamped) catch e { Log.line("heartbeat refused: {e}") }
+      car = Detection { detector: "north", lane: 1, class: "car", at: stamped }
       counts.detect(car) catch e { Log.line("detection refused: {e}") }
 
       for failure in counts.roll(now).failures { Log.line("will retry: {failure.error}") }
@@ -70,6 +73,11 @@ where `partial` has the vehicles that were detected anyway.
 | `Roller.resume(text, site, now, uploads)` | Makes a Roller from that text, or its bytes. It retires any detectors that the site leaves out, and closes and sends nothing. |
 | `roller.interval_of(origin, at)` | Returns the number of a timestamp's interval. |
 
+- **A message has to carry the time that its detector stamped on it,** and never the time that it's handed
+  over. Messages queue up while `roll` waits for an action, so late stamps would make a working detector look
+  silent, and put its vehicles in the wrong interval.
+- **An action has to fail unless its report was delivered,** since returning counts as success.
+  `Console.print` can't fail, even on a full disk, so don't deliver with it.
 - The package never reads the date. Call `roll` every second or so with a clock that you trust, since
   it closes every interval up to that time, for good.
 - If a Roller starts after its first interval's start, by however little, that interval is a dropout
@@ -106,19 +114,57 @@ where `partial` has the vehicles that were detected anyway.
 
 ## Restarts
 The package touches no files, so you store the text. This program keeps it in roller.save, once your own
-limits allow that file:
+limits allow that file. It prints each report, and reads the detectors' messages from standard input, as lines
+like these:
+
+```json
+{"heartbeat":{"detector":"north","at":"2027-01-07T08:00:00Z"}}
+{"detection":{"detector":"north","lane":1,"class":"car","at":"2027-01-07T08:00:02Z"}}
+```
 
 ```stet
 import io
-import json
+import json { Json }
+import streams { LineReader }
 import tasks
-import traffic/roller { Roller, Site, Upload }
+import traffic/roller { Detection, Roller, Site, Upload }
+
+// Each `at` is the time that the detector stamped on the message.
+data Heartbeat { detector: Text, at: Moment }
+type Message = heartbeat(Heartbeat) | detection(Detection)
+
+Message is Json
+
+fn hand_over(edit counts: Roller, line: [u8]) {
+  match json.decode<Message>(line) {
+    :heartbeat(beat) => counts.heartbeat(beat.detector, beat.at)
+    :detection(detection) => counts.detect(detection)
+  }
+}
+
+// Hands over the messages that have arrived, and any more that arrive within a second.
+fn receive(edit counts: Roller, edit input: LineReader) {
+  tasks.limit_waits(
+    1s,
+    () => while input.next(() => io.read_stdin_chunk()) {
+      hand_over(edit counts, input.line()) catch e { Log.line("message refused: {e}") }
+    },
+  ) catch e {
+    if e is not io.Error { reason: :busy | :canceled, .. } { Log.line("couldn't read: {e}") }
+  }
+}
 
 fn main() {
   site = Site { origin: Moment.epoch(), detectors: ["north"], gap_threshold: 90s, grace: 5s }
+  var input = LineReader.new(64 << 10)
 
   roller.run(() => {
-    print = Upload { name: "console", send: report => Console.print(json.encode(report)) }
+    // Unlike Console.print, this fails if the report wasn't written, and a timeout can end it.
+    // The first newline ends any line that a failed attempt left unfinished.
+    print = Upload {
+      name: "console",
+      send: report => io.write_stdout("\n{json.encode(report)}\n") catch e { fail e.error() },
+    }
 
     // A refusal ends the program. Starting afresh instead would overwrite the waiting reports.
     var counts = if io.exists("roller.save") {
@@ -130,7 +176,7 @@ fn main() {
     loop {
       // Hand over all the messages that had arrived by `now`, and then roll and save.
       now = Clock.now()
-      counts.heartbeat("north", now) catch e { Log.line("heartbeat refused: {e}") }
+      receive(edit counts, edit input)
       for failure in counts.roll(now).failures { Log.line("will retry: {failure.error}") }
 
       // After a power cut, io.save leaves the old text or the new one, and never a part.
@@ -140,6 +186,8 @@ fn main() {
   })
 }
 ```
+
+Whatever reads its output should skip lines that aren't reports, which are blank or from a failed write.
 
 **When to save.** Save after every roll that closes an interval or delivers a report, and just before a
 planned stop. In between, save as often as your storage allows, since a crash loses the vehicles counted
@@ -257,6 +305,8 @@ The proofs have these limits:
 - That a text which was saved before detectors could be retired is still resumed.
 - That a dropout for silence names its detectors in the site's order, with a retired one in its old place.
 - The order of `pending()`, the defaults, `interval_length` and the JSON.
+- That the restart program keeps the reports that it can't write, and that hanging receivers don't give it
+  dropouts.
 - That a program which copies a Roller doesn't compile.
 - That a program in another project can be released, which proves again the claims that it relies on.
   slow/release_callers.sh tries several. Run it after changing a claim, or the code under one.

@@ -54,6 +54,7 @@ SetupError is Shown {
   }
 }
 
+// `at` is the time that the detector stamped on it.
 pub data Detection { detector: Text, lane: Int, class: Text, at: Moment }
 
 // Why a message wasn't accepted.

@@ -253,7 +253,8 @@ pub fn Roller.detect(edit self, detection: Detection) fails Refusal {
   @counter.detect(detection)
 }
 
-// Records that a detector was alive at this time.
+// Records that a detector was alive at the time that it stamped on a heartbeat. The time of handing
+// it over won't do, since a slow roll would then look like a silence.
 pub fn Roller.heartbeat(edit self, detector: Str, at: Moment) fails Refusal {
   spec before = old @counter
 

@@ -2,6 +2,7 @@
 // from 8:35 to 8:42, and the agency's server is down for the first upload.
 
 import error
+import io
 import roller { Bin, Detection, Report, Roller, Site, Upload }
 
 const eight_am = Moment.from_seconds(1_799_308_800)
@@ -25,7 +26,7 @@ fn send(report: Report) {
     :dropout(dropout) => "dropout at {dropout.silent_detectors.join(", ")}"
   }
 
-  Console.print("{report.start}: {summary}")
+  io.write_stdout("{report.start}: {summary}\n") catch e { fail e.error() }
 }
 
 // Delivers the messages that the detectors sent in one minute.

@@ -2,7 +2,7 @@ import system { FakeLog, FakeStdout }
 
 test "the demo shows a retry, an empty road and a dropout" {
   var stdout = FakeStdout.new()
-  code = with Console = edit stdout, Log = FakeLog.new() { main() }
+  code = with Console, Stdout = edit stdout, Log = FakeLog.new() { main() }
   expect code == 0
   expect stdout.out.utf8_lossy().lines() == [
     "agency will be retried: the agency's server is down",
