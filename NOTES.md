@@ -1,9 +1,9 @@
 # Notes
 
 ## Open questions about the spec
-- Should retiring a detector also clear a silence from before the resume, in an interval that's still
-  open? The ticket only says that it isn't watched afterward. Clearing it would record a dead loop as an
-  empty road, against rule 3, so that interval is still a dropout that names the retired detector.
+- May the package stop working in JavaScript builds, so that a loop in an action's cleanup or in
+  `tasks.uncanceled` is cut off too? Only a limit on CPU time ends those, up to a timeout late, and Stet won't
+  build one as JavaScript. Callers that build today were put first, so there's no such limit.
 
 ## Rules that must always hold
 1. Every timestamp belongs to exactly one interval, found by floor division from the origin.
