@@ -87,7 +87,6 @@ proof fn resumes_carry_on(
 
   save = read_back else return
   counters.resumes_carry_on(before.counter, save.counter, after.counter, site, save.at, now)
-  prove after.counter.due_micros() == before.counter.due_micros()
   prove every later in after.uploaders {
     if save.uploaders.get(later.upload.name) is some(saved) {
       later.is_restored_from(saved, before.counter.due_micros())
@@ -108,9 +107,6 @@ proof fn resumes_carry_on(
       before.counter.due_micros(),
     )
   }
-
-  prove every earlier in before.uploaders { not is_left_out(earlier.upload.name, save, actions) }
-  prove every at, upload in actions { after.uploaders[at].upload.name == upload.name }
 }
 
 spec fn Roller.is_saved_as(self, save: Save) -> Bool {

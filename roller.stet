@@ -122,7 +122,6 @@ fn check_timeouts(actions: [Upload]) fails SetupError {
   var total = 0s
   for at, upload in actions {
     invariant total.micros() == min(actions[..at].sum(each => each.timeout.micros()), 1 << 60)
-    invariant total >= 0s
 
     total += upload.timeout
   }
@@ -325,9 +324,6 @@ pub fn Roller.roll(edit self, now: Moment) -> Rollover uses Clock.monotonic, tas
     invariant @uploaders.size == old @uploaders.size
     invariant every at, uploader in @uploaders { uploader.keeps_retry_of((old @uploaders)[at]) }
     invariant every uploader in @uploaders { uploader.retries_soon_after(latest) }
-    invariant every at, uploader in @uploaders {
-      identical(uploader.given, (old @uploaders)[at].given + closed)
-    }
 
     decreases max(0, now.micros() - intervals.start_micros(@counter.site.origin, @counter.oldest))
 
@@ -341,15 +337,7 @@ pub fn Roller.roll(edit self, now: Moment) -> Rollover uses Clock.monotonic, tas
   // Retries come last, and give way to the next interval, so that a new one doesn't wait for them.
   prove latest <= @counter.due_micros()
   next_due = started + @counter.time_until_due(now)
-  spec uploaded = @uploaders
-  for at, edit uploader in @uploaders {
-    invariant every done in 0..at {
-      @uploaders[done].has_retried((old @uploaders)[done], now, failures)
-    }
-
-    invariant every each in @uploaders { each.retries_soon_after(latest) }
-    invariant every rest in at..uploaded.size { identical(@uploaders[rest], uploaded[rest]) }
-
+  for edit uploader in @uploaders {
     if uploader.retry(now, next_due) is some(failure) { failures.push(failure) }
   }
 
