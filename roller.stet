@@ -160,8 +160,10 @@ pub fn Roller.save(self, now: Moment) -> Text {
 pub fn Roller.resume(text: [u8], site: Site, now: Moment, actions: [Upload]) -> Roller
     fails SetupError | ResumeError {
   claim never panics
-  claim if not (site.is_usable_at(site.origin) and has_distinct_names(actions)) {
-    fails SetupError(_)
+  claim if not site.is_usable_at(site.origin) {
+    fails SetupError(reason) and reason is not :duplicate_upload(_) | :timeouts_too_long
+  } else if not has_distinct_names(actions) {
+    fails SetupError.duplicate_upload(_)
   } else if not has_short_timeouts(actions) {
     fails SetupError.timeouts_too_long
   } else if Save.read(text) is some(save) and save.fits() {
