@@ -73,6 +73,10 @@ where `partial` has the vehicles that were detected anyway.
 | `Roller.resume(text, site, now, uploads)` | Makes a Roller from that text, or its bytes. It retires any detectors that the site leaves out, and closes and sends nothing. |
 | `roller.interval_of(origin, at)` | Returns the number of a timestamp's interval. |
 
+A site is refused if it has no detectors, two with one name, a threshold that isn't positive or a negative
+grace period, or if its first interval would start before the earliest Moment, which a resume never refuses
+it for. Failing those, it's refused for a threshold of fifteen minutes or more.
+
 - **A message has to carry the time that its detector stamped on it,** and never the time that it's handed
   over. Messages queue up while `roll` waits for an action, so late stamps would make a working detector look
   silent, and put its vehicles in the wrong interval.
@@ -239,7 +243,7 @@ a site that lists it again is refused. Leaving one out by mistake retires it too
 ## What's proved
 These are proved of the calls above, for every call that returns or fails.
 - Every timestamp belongs to exactly one interval, found by floor division from the origin.
-- `Roller.new` refuses just the sites that NOTES.md lists, actions that share a name, and timeouts that
+- `Roller.new` refuses just the sites that are listed under "Calls", actions that share a name, and timeouts that
   add up to fifteen minutes or more, in that order. Otherwise it keeps the site and the actions as they were
   given, and starts with the interval that `now` belongs to.
 - Every Roller's timeouts add up to less than fifteen minutes, whether it was started or resumed.
