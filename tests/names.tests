@@ -1,13 +1,11 @@
 // Checks that every upload action has a name of its own.
 
 import roller { Roller, SetupError, Site, Upload }
-
-const eight_am = Moment.epoch() + 8h
-const site = Site { origin: Moment.epoch(), detectors: ["north", "south"], gap_threshold: 90s }
+import ./helpers { site, time }
 
 fn start(at_site: Site, names: [Text]) {
   roller.run(() => {
-    _ = Roller.new(at_site, eight_am, names.map(name => Upload { name, send: _ => {} }))
+    _ = Roller.new(at_site, time(0), names.map(name => Upload { name, send: _ => {} }))
   })
 }
 

@@ -1,10 +1,8 @@
 // Checks that a panic in an upload action is a failed attempt, and nothing worse.
 
-import roller { Detection, Pending, Report, Roller, Rollover, Site, Upload }
+import roller { Pending, Report, Roller, Rollover, Upload }
 import sim
-
-const eight_am = Moment.epoch() + 8h
-const site = Site { origin: Moment.epoch(), detectors: ["north", "south"], gap_threshold: 90s }
+import ./helpers { beat_every_minute, car, site, time }
 
 port Agency {
   store(upload: Str, report: Report) -> Bool
@@ -31,17 +29,10 @@ fn upload(name: Str) -> Upload {
   Upload { name, send: report => if not Agency.store(name, report) { panic("it was refused") } }
 }
 
-fn time(minute: Int) -> Moment { eight_am + 1m * minute }
-
 // Hands over half an hour of heartbeats, and a car for each of its two intervals.
 fn receive(edit counts: Roller) {
-  for minute in 0..=30 {
-    for detector in site.detectors { counts.heartbeat(detector, time(minute)) }
-  }
-
-  for minute in [5, 15] {
-    counts.detect(Detection { detector: "north", lane: 1, class: "car", at: time(minute) })
-  }
+  beat_every_minute(edit counts, 0, 30)
+  for minute in [5, 15] { counts.detect(car(time(minute))) }
 }
 
 // Returns the one interval that closed, which has to be complete with one car.
@@ -65,7 +56,7 @@ test "a panic is a failed attempt that's retried, and touches no count or other 
   sim.allow_panics(1)
   Agency.refusals = 1
   roller.run(() => {
-    var counts = Roller.new(site, eight_am, [upload("city"), upload("state")])
+    var counts = Roller.new(site, time(0), [upload("city"), upload("state")])
     receive(edit counts)
     rollover = counts.roll(time(15))
     first = only_report(rollover, time(0))
@@ -85,7 +76,7 @@ test "an action that always panics keeps all of its reports" {
   sim.allow_panics(4)
   Agency.refusals = Int.max_value()
   roller.run(() => {
-    var counts = Roller.new(site, eight_am, [upload("city"), upload("state")])
+    var counts = Roller.new(site, time(0), [upload("city"), upload("state")])
     receive(edit counts)
     rollover = counts.roll(time(15))
     first = only_report(rollover, time(0))

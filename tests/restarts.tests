@@ -2,45 +2,8 @@
 
 import error
 import json
-import roller { Detection, Report, Roller, Site, Upload }
-
-pub const site = Site { origin: Moment.epoch(), detectors: ["north", "south"], gap_threshold: 90s }
-
-// The time, in minutes after 8:00.
-pub fn time(minute: Int) -> Moment { Moment.epoch() + 8h + 1m * minute }
-pub fn car(at: Moment) -> Detection { Detection { detector: "north", lane: 1, class: "car", at } }
-
-// A heartbeat from each detector and one car at each whole minute.
-pub fn steady(edit counts: Roller, first: Int, last: Int, detectors: [Text] = site.detectors) {
-  for minute in first..=last {
-    for detector in detectors { counts.heartbeat(detector, time(minute)) }
-    counts.detect(car(time(minute)))
-  }
-}
-
-pub fn describe(report: Report) -> Text {
-  minutes = (report.start - Moment.epoch()) / 1m
-  outcome = match report.outcome {
-    :complete(tally) => "complete with {tally.total}"
-    :dropout(dropout) => {
-      "dropout of {dropout.silent_detectors.join(" and ")} with {dropout.partial.total}"
-    }
-  }
-
-  "{minutes / 60}:{(minutes % 60).zero_pad(2)} {outcome}"
-}
-
-pub fn working() -> List<Upload> {
-  [Upload { name: "agency", send: _ => {} }]
-}
-
-pub fn restart(edit counts: Roller, saved_at: Moment, now: Moment, at_site: Site = site) {
-  counts = Roller.resume(counts.save(saved_at), at_site, now, working())
-}
-
-pub fn close(edit counts: Roller, minute: Int) -> List<Text> {
-  counts.roll(time(minute)).closed.map(describe)
-}
+import roller { Detection, Roller, Site, Upload }
+import ./helpers { beat_every_minute, car, close, restart, site, steady, time, working }
 
 test "a short reboot keeps the counts, and makes its interval a dropout" {
   (down, first) =
@@ -145,9 +108,7 @@ fn take_step(edit counts: Roller, step: Step) -> Text {
       return "{e}"
     }
     :beat(minute) => counts.heartbeat("north", time(minute))
-    :steady(first, last) => for minute in first..=last {
-      for detector in site.detectors { counts.heartbeat(detector, time(minute)) }
-    }
+    :steady(first, last) => beat_every_minute(edit counts, first, last)
     :roll(minute) => {
       rollover = counts.roll(time(minute))
       failed = rollover.failures.map(failure => failure.interval)
@@ -186,7 +147,7 @@ test "the same goes for one that has retired a detector" (
   roller.run(() => {
     whole = Site { ..site, detectors: ["north", "ramp", "south"] }
     var first = Roller.new(whole, time(0), working())
-    for minute in 0..=last_heard { first.heartbeat("ramp", time(minute)) }
+    beat_every_minute(edit first, 0, last_heard, ["ramp"])
     text = first.save(time(retired_at))
 
     var counts = Roller.resume(text, site, time(retired_at), working())

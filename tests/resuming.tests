@@ -2,7 +2,7 @@
 
 import error
 import roller { Report, ResumeError, Roller, Site, Upload }
-import ./restarts { car, describe, site, steady, time }
+import ./helpers { car, describe, site, steady, time }
 
 port Agency {
   store(upload: Str, report: Report) -> Bool

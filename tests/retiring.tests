@@ -3,7 +3,7 @@
 import error
 import json
 import roller { Bin, Detection, ResumeError, Roller, Site, Upload }
-import ./restarts { close, describe, restart, steady, time, working }
+import ./helpers { beat_every_minute, close, describe, restart, steady, time, working }
 
 const all_three: List<Text> = ["north", "ramp", "south"]
 const without_ramp: List<Text> = ["north", "south"]
@@ -192,7 +192,7 @@ test "retired detectors' silences are remembered through more restarts, in the s
     keep_only(edit counts, without_ramp, time(5))
     keep_only(edit counts, ["south"], time(6))
     keep_only(edit counts, ["south"], time(7))
-    for minute in 8..=30 { counts.heartbeat("south", time(minute)) }
+    beat_every_minute(edit counts, 8, 30, ["south"])
     expect close(edit counts, 30)
       == ["8:00 dropout of north and ramp and south with 8", "8:15 complete with 0"]
     expect not counts.save(time(30)).contains("ramp")

@@ -2,7 +2,7 @@
 
 import error
 import roller { Roller, Site, Upload }
-import ./restarts { time }
+import ./helpers { time }
 
 const site = Site { origin: Moment.epoch(), detectors: ["north"], gap_threshold: 90s }
 
