@@ -1,37 +1,21 @@
 // Checks that working through a backlog of retries doesn't hold back new intervals.
 
 import error
-import roller { Report, Roller, Site, Upload }
+import roller { Roller, Site, Upload }
 import tasks
+import ./agency { Agency, FakeAgency, stored }
 
 const midnight = Moment.epoch()
 const site = Site { origin: midnight, detectors: ["north"], gap_threshold: 1m }
 
-port Agency {
-  store(upload: Str, interval: Int) -> Bool
-}
-
-data Arrival { upload: Text, interval: Int, at: Moment }
-shared type FakeAgency { is_up: Bool = false, arrivals: List<Arrival> = [] }
-
-FakeAgency is Agency {
-  fn store(edit self, upload: Str, interval: Int) -> Bool {
-    if @is_up {
-      @arrivals.push(Arrival { upload, interval, at: Clock.now() })
-    }
-
-    @is_up
-  }
-}
-
-with Agency = FakeAgency {}
+with Agency = FakeAgency { down: ["city", "state", "county"] }
 
 // It fails at once while the agency is down, and otherwise takes this long.
 fn slow_upload(name: Str, latency: Duration) -> Upload {
   Upload {
     name,
     send: report => {
-      if not Agency.store(name, report.number) { fail error.unavailable() }
+      if not Agency.store(name, report) { fail error.unavailable() }
       _ = tasks.sleep(latency)
     },
   }
@@ -41,7 +25,7 @@ test "a round of slow retries gives way to an interval that has come due" {
   roller.run(() => {
     var counts = Roller.new(site, midnight, [slow_upload("city", 25s)])
     _ = counts.roll(midnight + 3h)
-    Agency.is_up = true
+    Agency.down = []
 
     started = Clock.monotonic()
     _ = counts.roll(midnight + 3h + 14m)
@@ -63,16 +47,17 @@ test "whatever the backlog, a new interval waits for at most one retry of each a
   due = Clock.now() + 1m + 1s * lead
   origin = due - 15m * (backlog + 1)
   roller.run(() => {
-    uploads = List.filled_by(latencies.size, at => slow_upload("{at}", 1s * latencies[at]))
+    names = Agency.down
+    uploads = List.filled_by(latencies.size, at => slow_upload(names[at], 1s * latencies[at]))
     var counts = Roller.new(Site { ..site, origin }, origin, uploads)
     expect counts.roll(Clock.now()).closed.size == backlog
     _ = tasks.sleep(1m)
 
-    Agency.is_up = true
+    Agency.down = []
     while counts.roll(Clock.now()).closed.is_empty() { _ = tasks.sleep(1s) }
   })
 
-  first = Agency.arrivals.first_where(arrival => arrival.interval == backlog)
+  first = stored().first_where(attempt => attempt.report.number == backlog)
     else panic("the new interval was uploaded")
 
   expect first.at - due <= 1s + 1s * latencies.sum()
@@ -82,11 +67,11 @@ test "retries go on through the grace period, and allow for the time that new in
   roller.run(() => {
     var counts = Roller.new(Site { ..site, grace: 1m }, midnight, [slow_upload("city", 20s)])
     _ = counts.roll(midnight + 3h + 1m)
-    Agency.is_up = true
+    Agency.down = []
 
     // Interval 13 is due in two minutes.
     _ = counts.roll(midnight + 3h + 29m)
-    expect Agency.arrivals.map(arrival => arrival.interval) == [12, 0, 1, 2, 3, 4]
+    expect stored().map(attempt => attempt.report.number) == [12, 0, 1, 2, 3, 4]
   })
 }
 
@@ -94,8 +79,8 @@ test "each action still gets one retry when the next interval has come due" {
   roller.run(() => {
     var counts = Roller.new(site, midnight, [slow_upload("city", 25s), slow_upload("state", 25s)])
     _ = counts.roll(midnight + 3h)
-    Agency.is_up = true
+    Agency.down = []
     _ = counts.roll(midnight + 3h + 15m - 1s)
-    expect Agency.arrivals.map(arrival => arrival.upload) == ["city", "state"]
+    expect stored().map(attempt => attempt.upload) == ["city", "state"]
   })
 }

@@ -1,9 +1,12 @@
+// Checks uploads under simulated network faults.
+
 import error
 import roller { Detection, Report, Roller, Site, Upload }
 import sim
 
 const midnight = Moment.epoch()
 
+// Unlike the one in agency.tests, this has a time limit, so a simulation can lose and delay calls.
 port Agency {
   store(start: Moment, total: Int) within 5s -> stored | down
 }
@@ -15,9 +18,9 @@ type Attempts { attempts: List<(Int, Bool)> = [] }
 fn Attempts.add(edit self, interval: Int, is_stored: Bool) { @attempts.push((interval, is_stored)) }
 fn Attempts.all(self) -> List<(Int, Bool)> { @attempts }
 
-shared type FakeAgency { totals: Map<Moment, Int> = Map() }
+shared type FlakyAgency { totals: Map<Moment, Int> = Map() }
 
-FakeAgency is Agency {
+FlakyAgency is Agency {
   fn store(edit self, start: Moment, total: Int) -> Agency.store {
     if sim.should_fail("store") { return :down }
     @totals[start] = total
@@ -25,7 +28,7 @@ FakeAgency is Agency {
   }
 }
 
-with Agency = FakeAgency {}, Journal = Attempts {}
+with Agency = FlakyAgency {}, Journal = Attempts {}
 
 fn send(report: Report) {
   :complete(tally) = report.outcome else panic("the detector was never silent")

@@ -2,31 +2,18 @@
 
 import roller { Pending, Report, Roller, Rollover, Upload }
 import sim
+import ./agency { Agency, FakeAgency, stored }
 import ./helpers { beat_every_minute, car, site, time }
 
-port Agency {
-  store(upload: Str, report: Report) -> Bool
-}
+with Agency = FakeAgency { down: ["city"] }
 
-// It refuses the city's first few reports.
-shared type FakeAgency { refusals: Int = 0, stored: List<(Text, Report)> = [] }
-
-FakeAgency is Agency {
-  fn store(edit self, upload: Str, report: Report) -> Bool {
-    if upload == "city" and @refusals > 0 {
-      @refusals -= 1
-      return false
-    }
-
-    @stored.push((upload, report))
-    true
-  }
-}
-
-with Agency = FakeAgency {}
-
-fn upload(name: Str) -> Upload {
+// It panics whenever the agency refuses a report.
+fn panicky(name: Str) -> Upload {
   Upload { name, send: report => if not Agency.store(name, report) { panic("it was refused") } }
+}
+
+fn deliveries() -> List<(Text, Report)> {
+  stored().map(attempt => (attempt.upload, attempt.report))
 }
 
 // Hands over half an hour of heartbeats, and a car for each of its two intervals.
@@ -54,29 +41,28 @@ fn expect_city_panicked(rollover: Rollover, reports: [Report]) {
 
 test "a panic is a failed attempt that's retried, and touches no count or other action" {
   sim.allow_panics(1)
-  Agency.refusals = 1
   roller.run(() => {
-    var counts = Roller.new(site, time(0), [upload("city"), upload("state")])
+    var counts = Roller.new(site, time(0), [panicky("city"), panicky("state")])
     receive(edit counts)
     rollover = counts.roll(time(15))
     first = only_report(rollover, time(0))
     expect_city_panicked(rollover, [first])
-    expect Agency.stored == [("state", first)]
+    expect deliveries() == [("state", first)]
     expect counts.pending() == [Pending { upload: "city", report: first }]
 
+    Agency.down = []
     expect counts.roll(time(16)).failures.is_empty() and counts.pending().is_empty()
-    expect Agency.stored == [("state", first), ("city", first)]
+    expect deliveries() == [("state", first), ("city", first)]
 
     second = only_report(counts.roll(time(30)), time(15))
-    expect Agency.stored[2..] == [("city", second), ("state", second)]
+    expect deliveries()[2..] == [("city", second), ("state", second)]
   })
 }
 
 test "an action that always panics keeps all of its reports" {
   sim.allow_panics(4)
-  Agency.refusals = Int.max_value()
   roller.run(() => {
-    var counts = Roller.new(site, time(0), [upload("city"), upload("state")])
+    var counts = Roller.new(site, time(0), [panicky("city"), panicky("state")])
     receive(edit counts)
     rollover = counts.roll(time(15))
     first = only_report(rollover, time(0))
@@ -87,6 +73,6 @@ test "an action that always panics keeps all of its reports" {
     second = only_report(later, time(15))
     expect_city_panicked(later, [second, first])
     expect counts.pending() == [second, first].map(report => Pending { upload: "city", report })
-    expect Agency.stored == [("state", first), ("state", second)]
+    expect deliveries() == [("state", first), ("state", second)]
   })
 }

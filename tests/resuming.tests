@@ -1,27 +1,10 @@
 // Checks what becomes of the upload actions in a resume, and when one is refused.
 
-import error
-import roller { Report, ResumeError, Roller, Site, Upload }
+import roller { ResumeError, Roller, Site, Upload }
+import ./agency { Agency, FakeAgency, described, roll, upload }
 import ./helpers { car, describe, site, steady, time }
 
-port Agency {
-  store(upload: Str, report: Report) -> Bool
-}
-
-shared type FakeAgency { down: List<Text> = ["city"], attempts: List<Text> = [] }
-
-FakeAgency is Agency {
-  fn store(edit self, upload: Str, report: Report) -> Bool {
-    @attempts.push("{upload} {describe(report)}")
-    not @down.has(upload)
-  }
-}
-
-with Agency = FakeAgency {}
-
-fn upload(name: Str) -> Upload {
-  Upload { name, send: report => if not Agency.store(name, report) { fail error.unavailable() } }
-}
+with Agency = FakeAgency { down: ["city"] }
 
 // Saves at 8:30, when city has two reports waiting and state has none. After that, every action
 // works.
@@ -40,13 +23,6 @@ fn saved_text() -> Text {
   text
 }
 
-// Returns the attempts that a roll made.
-fn roll(edit counts: Roller, now: Moment) -> List<Text> {
-  earlier = Agency.attempts.size
-  _ = counts.roll(now)
-  Agency.attempts[earlier..]
-}
-
 fn resume(text: [u8], at_site: Site, now: Moment, names: [Text]) {
   roller.run(() => {
     _ = Roller.resume(text, at_site, now, names.map(name => upload(name)))
@@ -63,10 +39,10 @@ test "actions are matched by name, and a new one begins with the oldest open int
     expect Agency.attempts.is_empty()
     expect counts.detect(car(time(29))) fails :too_late
     expect roll(edit counts, time(30) + 30s).is_empty()
-    expect roll(edit counts, time(31)) == waiting
+    expect described(roll(edit counts, time(31))) == waiting
 
     steady(edit counts, 31, 45)
-    expect roll(edit counts, time(45)) == [
+    expect described(roll(edit counts, time(45))) == [
       "state 8:30 dropout of north and south with 15",
       "county 8:30 dropout of north and south with 15",
       "city 8:30 dropout of north and south with 15",
@@ -80,12 +56,12 @@ test "an action takes its new settings, and keeps the retry that was planned" {
     city = Upload { ..upload("city"), retry_delay: 5m, retries_per_roll: 1 }
     var counts = Roller.resume(text, site, time(30), [city])
     expect roll(edit counts, time(31) - 1us).is_empty()
-    expect roll(edit counts, time(31)) == ["city 8:15 complete with 15"]
+    expect described(roll(edit counts, time(31))) == ["city 8:15 complete with 15"]
 
     Agency.down = ["city"]
-    expect roll(edit counts, time(31)) == ["city 8:00 complete with 15"]
+    expect described(roll(edit counts, time(31))) == ["city 8:00 complete with 15"]
     expect roll(edit counts, time(36) - 1us).is_empty()
-    expect roll(edit counts, time(36)) == ["city 8:00 complete with 15"]
+    expect described(roll(edit counts, time(36))) == ["city 8:00 complete with 15"]
   })
 }
 
@@ -180,7 +156,7 @@ test "a text that the first version saved is resumed, with or without retiring a
     var counts =
       Roller.resume(first_version, Site { ..site, detectors }, time(30), [upload("city")])
     steady(edit counts, 31, 45, detectors)
-    expect roll(edit counts, time(45))
+    expect described(roll(edit counts, time(45)))
       == ["city 8:30 complete with 15", "city 8:15 complete with 15", "city 8:00 complete with 15"]
   })
 }

@@ -1,8 +1,8 @@
 // Checks what happens when a resume leaves detectors out.
 
-import error
 import json
-import roller { Bin, Detection, ResumeError, Roller, Site, Upload }
+import roller { Bin, Detection, ResumeError, Roller, Site }
+import ./agency { Agency, FakeAgency, roll, stored, upload }
 import ./helpers { beat_every_minute, close, describe, restart, steady, time, working }
 
 const all_three: List<Text> = ["north", "ramp", "south"]
@@ -80,32 +80,21 @@ test "so does a dropout for a late start, or for time down before an earlier res
   })
 }
 
-port Agency {
-  store(report: Text)
-}
-
-shared type FakeAgency { stored: List<Text> = [] }
-
-FakeAgency is Agency {
-  fn store(edit self, report: Text) { @stored.push(report) }
-}
-
 test "a waiting report that names a retired detector is delivered unchanged"
-    with Agency = FakeAgency {} {
+    with Agency = FakeAgency { down: ["city"] } {
   roller.run(() => {
-    down = Upload { name: "agency", send: _ => fail error.unavailable() }
-    var counts = Roller.new(site(all_three), time(0), [down])
+    var counts = Roller.new(site(all_three), time(0), [upload("city")])
     steady(edit counts, 0, 15, without_ramp)
     closed = counts.roll(time(15)).closed
     expect closed.map(describe) == ["8:00 dropout of ramp with 15"]
 
-    up = Upload { name: "agency", send: report => Agency.store(json.encode(report)) }
-    counts = Roller.resume(counts.save(time(15)), site(without_ramp), time(15), [up])
+    Agency.down = []
+    counts = Roller.resume(counts.save(time(15)), site(without_ramp), time(15), [upload("city")])
     expect counts.pending().map(pending => pending.report) == closed
-    _ = counts.roll(time(15) + 30s)
-    expect Agency.stored.is_empty()
+    expect roll(edit counts, time(15) + 30s).is_empty()
     _ = counts.roll(time(16))
-    expect Agency.stored == [json.encode(closed[0])] and counts.pending().is_empty()
+    expect stored().map(attempt => json.encode(attempt.report)) == [json.encode(closed[0])]
+    expect counts.pending().is_empty()
   })
 }
 

@@ -1,49 +1,23 @@
 // Checks that a resume can correct a retry delay that was too long.
 
-import error
 import roller { Roller, Site, Upload }
+import ./agency { Agency, FakeAgency, roll, starts, upload }
 import ./helpers { time }
 
 const site = Site { origin: Moment.epoch(), detectors: ["north"], gap_threshold: 90s }
 
-port Agency {
-  store(start: Moment) -> Bool
-}
+with Agency = FakeAgency { down: ["city"] }
 
-shared type FakeAgency { is_up: Bool = false, attempts: List<Moment> = [] }
-
-FakeAgency is Agency {
-  fn store(edit self, start: Moment) -> Bool {
-    @attempts.push(start)
-    @is_up
-  }
-}
-
-with Agency = FakeAgency {}
-
-fn upload(retry_delay: Duration) -> Upload {
-  Upload {
-    name: "agency",
-    send: report => if not Agency.store(report.start) { fail error.unavailable() },
-    retry_delay,
-  }
-}
-
-// Returns the starts of the intervals that a roll attempted.
-fn roll(edit counts: Roller, now: Moment) -> List<Moment> {
-  earlier = Agency.attempts.size
-  _ = counts.roll(now)
-  Agency.attempts[earlier..]
-}
+fn with_delay(retry_delay: Duration) -> Upload { Upload { ..upload("city"), retry_delay } }
 
 // The action fails as 8:00 and 8:15 close. The Roller is then saved and resumed, and it works.
 fn resumed(old_delay: Duration, new_delay: Duration, grace: Duration = 0s) -> Roller {
   patient = Site { ..site, grace }
-  var counts = Roller.new(patient, time(0), [upload(old_delay)])
+  var counts = Roller.new(patient, time(0), [with_delay(old_delay)])
   for minute in [15, 30] { _ = counts.roll(time(minute) + grace) }
-  Agency.is_up = true
+  Agency.down = []
   now = time(30) + grace
-  Roller.resume(counts.save(now), patient, now, [upload(new_delay)])
+  Roller.resume(counts.save(now), patient, now, [with_delay(new_delay)])
 }
 
 test "a retry is brought forward to when the oldest open interval is due, plus the new delay" {
@@ -51,9 +25,9 @@ test "a retry is brought forward to when the oldest open interval is due, plus t
   old_delay = each(24h, Duration.from_seconds(Int.max_value()))
   roller.run(() => {
     var counts = resumed(old_delay, 1m, grace)
-    expect roll(edit counts, time(45) + grace) == [time(30)]
+    expect starts(roll(edit counts, time(45) + grace)) == [time(30)]
     expect roll(edit counts, time(45) + 59s + grace).is_empty()
-    expect roll(edit counts, time(46) + grace) == [time(0), time(15)]
+    expect starts(roll(edit counts, time(46) + grace)) == [time(0), time(15)]
     expect counts.pending().is_empty()
   })
 }
@@ -61,8 +35,8 @@ test "a retry is brought forward to when the oldest open interval is due, plus t
 test "a retry stays as it was planned if the delay is the same" {
   roller.run(() => {
     var counts = resumed(24h, 24h)
-    expect roll(edit counts, time(15) + 24h - 1s).all(start => start >= time(30))
-    expect roll(edit counts, time(15) + 24h) == [time(0) + 24h, time(0), time(15)]
+    expect starts(roll(edit counts, time(15) + 24h - 1s)).all(start => start >= time(30))
+    expect starts(roll(edit counts, time(15) + 24h)) == [time(0) + 24h, time(0), time(15)]
   })
 }
 
@@ -70,16 +44,16 @@ test "a retry that's planned for an earlier time stays as it is" {
   roller.run(() => {
     var counts = resumed(5m, 1m)
     expect roll(edit counts, time(34) + 59s).is_empty()
-    expect roll(edit counts, time(35)) == [time(15), time(0)]
+    expect starts(roll(edit counts, time(35))) == [time(15), time(0)]
   })
 }
 
 test "after time down, a corrected retry may be due at once" {
   roller.run(() => {
-    var counts = Roller.new(site, time(0), [upload(24h)])
+    var counts = Roller.new(site, time(0), [with_delay(24h)])
     _ = counts.roll(time(15))
-    Agency.is_up = true
-    counts = Roller.resume(counts.save(time(15)), site, time(60), [upload(1m)])
-    expect roll(edit counts, time(60)) == [time(15), time(30), time(45), time(0)]
+    Agency.down = []
+    counts = Roller.resume(counts.save(time(15)), site, time(60), [with_delay(1m)])
+    expect starts(roll(edit counts, time(60))) == [time(15), time(30), time(45), time(0)]
   })
 }

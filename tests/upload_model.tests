@@ -45,16 +45,17 @@ fn Health.fault_for(self, report: Report) -> Fault? {
   }
 }
 
+// Unlike the one in agency.tests, this tells an action in which way to go wrong.
 port Agency {
   store(action: Action, report: Report) -> Fault?
 }
 
-shared type FakeAgency {
+shared type ScriptedAgency {
   health: List<Health> = [:down(:refuses), :down(:hangs), :down(:panics)],
   attempts: List<Attempt> = [],
 }
 
-FakeAgency is Agency {
+ScriptedAgency is Agency {
   fn store(edit self, action: Action, report: Report) -> Fault? {
     fault = @health[Int(action)].fault_for(report)
     @attempts.push(Attempt { action, report, fault })
@@ -62,7 +63,7 @@ FakeAgency is Agency {
   }
 }
 
-with Agency = FakeAgency {}
+with Agency = ScriptedAgency {}
 
 type Queue { action: Action, settings: Settings, reports: List<Report> = [], resumes: Int = 0 }
 

@@ -1,37 +1,13 @@
 import error
-import roller { Detection, Pending, Report, Roller, Site, Upload }
+import roller { Detection, Pending, Roller, Site, Upload }
 import sim
 import tasks
+import ./agency { Agency, FakeAgency, attempted, numbered, stored, upload, waiting }
 
 const midnight = Moment.epoch()
 const site = Site { origin: midnight, detectors: ["north"], gap_threshold: 1m }
 
-port Agency {
-  store(upload: Str, interval: Int) -> Bool
-}
-
-// It refuses the intervals in `rejected`, and whatever the upload named "down" sends.
-shared type FakeAgency { stored: List<(Text, Int)> = [], rejected: List<Int> = [] }
-
-FakeAgency is Agency {
-  fn store(edit self, upload: Str, interval: Int) -> Bool {
-    if upload == "down" or @rejected.has(interval) { return false }
-    @stored.push((upload, interval))
-    true
-  }
-}
-
-with Agency = FakeAgency {}
-
-fn upload(name: Str) -> Upload {
-  Upload {
-    name,
-    send: report => if not Agency.store(name, report.number) { fail error.unavailable() },
-  }
-}
-
-fn attempted() -> List<Int> { Agency.store.calls.map(call => call.args.interval) }
-fn waiting(counts: Roller) -> List<Int> { counts.pending().map(pending => pending.report.number) }
+with Agency = FakeAgency { down: ["down"] }
 
 test "each action gets each closed interval once, in order" {
   roller.run(() => {
@@ -41,7 +17,7 @@ test "each action gets each closed interval once, in order" {
     expect counts.roll(midnight + 31m).closed.is_empty()
   })
 
-  expect Agency.stored == [("city", 0), ("state", 0), ("city", 1), ("state", 1)]
+  expect numbered(stored()) == [("city", 0), ("state", 0), ("city", 1), ("state", 1)]
 }
 
 test "a failed upload is reported, and retried after its delay until it succeeds" {
@@ -66,7 +42,7 @@ test "a new interval goes ahead of a retry" {
     var counts = Roller.new(site, midnight, [upload("city")])
     Agency.rejected = [0]
     for time in [15m, 30m] { _ = counts.roll(midnight + time) }
-    expect attempted() == [0, 1, 0] and Agency.stored == [("city", 1)]
+    expect attempted() == [0, 1, 0] and numbered(stored()) == [("city", 1)]
   })
 }
 
@@ -74,7 +50,7 @@ test "an action that's down doesn't hold back or repeat another" {
   roller.run(() => {
     var counts = Roller.new(site, midnight, [upload("down"), upload("state")])
     for time in [15m, 20m, 30m] { _ = counts.roll(midnight + time) }
-    expect Agency.stored == [("state", 0), ("state", 1)]
+    expect numbered(stored()) == [("state", 0), ("state", 1)]
     expect counts.pending().map(pending => pending.upload) == ["down", "down"]
   })
 }
@@ -86,7 +62,7 @@ test "a report that's always rejected doesn't block the other retries" {
     _ = counts.roll(midnight + 45m)
     Agency.rejected = [0]
     for time in [46m, 47m] { _ = counts.roll(midnight + time) }
-    expect Agency.stored == [("city", 1), ("city", 2)] and waiting(counts) == [0]
+    expect numbered(stored()) == [("city", 1), ("city", 2)] and waiting(counts) == [0]
   })
 }
 
@@ -97,7 +73,7 @@ test "new failures don't put off a retry" {
     _ = counts.roll(midnight + 15m)
     Agency.rejected = [1]
     _ = counts.roll(midnight + 30m)
-    expect Agency.stored == [("city", 0)]
+    expect numbered(stored()) == [("city", 0)]
   })
 }
 
@@ -123,7 +99,7 @@ test "an action that hangs is cut off, and counts as failed even if it then retu
     hung = Upload { name: "hung", send: _ => { _ = tasks.sleep(24h) }, timeout: 5s }
     var counts = Roller.new(site, midnight, [hung, upload("state")])
     expect counts.roll(midnight + 15m).failures is [failure] and failure.error.status == 504
-    expect waiting(counts) == [0] and Agency.stored == [("state", 0)]
+    expect waiting(counts) == [0] and numbered(stored()) == [("state", 0)]
   })
 
   expect Clock.monotonic() - started == 5s
@@ -194,7 +170,7 @@ test "an action's own delay and batch size are used after each failure" {
 
     Agency.rejected = []
     for time in [55m - 1us, 55m] { _ = counts.roll(midnight + time) }
-    expect Agency.stored == [("city", 1), ("city", 2)] and waiting(counts) == [0]
+    expect numbered(stored()) == [("city", 1), ("city", 2)] and waiting(counts) == [0]
   })
 }
 
@@ -207,7 +183,7 @@ test "an action whose retry fails doesn't hold back the retries of the others" {
 
     Agency.rejected = []
     expect counts.roll(midnight + 16m).failures is [failure] and failure.upload == "down"
-    expect Agency.stored == [("city", 0), ("state", 0)]
+    expect numbered(stored()) == [("city", 0), ("state", 0)]
   })
 }
 
