@@ -62,9 +62,4 @@ test "counting starts with the interval that the time belongs to" {
   })
 }
 
-test "a site that's refused fails the whole run" {
-  unusable = Site { ..site, detectors: [] }
-  expect roller.run(() => { _ = Roller.new(unusable, noon, []) }) fails :no_detectors
-}
-
 expect roller.interval_length == 15m

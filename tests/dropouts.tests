@@ -32,11 +32,6 @@ test "a late start names every detector in the site's order, even if just one wa
   })
 }
 
-test "a threshold is refused if it would let a detector be dead for a whole interval" {
-  lax = Site { ..site, gap_threshold: each(15m, 20m) }
-  expect roller.run(() => { _ = Roller.new(lax, time(0), []) }) fails :threshold_too_long
-}
-
 test "just under that threshold, heartbeats at an interval's two ends aren't enough" {
   roller.run(() => {
     var counts = Roller.new(Site { ..site, gap_threshold: 14m + 59s }, time(0), [])

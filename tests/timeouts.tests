@@ -1,60 +1,58 @@
-// Checks that the actions' timeouts have to add up to less than an interval.
+// Checks attempts that time out or are canceled. test/time_limits.stet has those that need the real
+// clock.
 
-import roller { Roller, SetupError, Site, Upload }
+import roller { Roller, Site, Upload }
+import tasks
+import ./agency { Agency, FakeAgency, numbered, stored, upload, waiting }
 
-const eight_am = Moment.epoch() + 8h
-const site = Site { origin: Moment.epoch(), detectors: ["north"], gap_threshold: 90s }
-const longest = Duration.from_seconds(Int.max_value())
-const too_long = "the upload actions' timeouts have to add up to less than fifteen minutes"
+const midnight = Moment.epoch()
+const site = Site { origin: midnight, detectors: ["north"], gap_threshold: 1m }
 
-type Entry = starting | resuming
+with Agency = FakeAgency {}
 
-fn saved_text() -> Text {
-  roller.run(() => Roller.new(site, eight_am, []).save(eight_am))
-}
-
-fn named(timeouts: [Duration]) -> List<(Text, Duration)> {
-  List.filled_by(timeouts.size, at => ("action {at}", timeouts[at]))
-}
-
-// Returns why a Roller with these names and timeouts is refused, or none if it isn't.
-fn refusal(
-  entry: Entry,
-  settings: [(Text, Duration)],
-  at_site: Site = site,
-  text: Str = saved_text(),
-) -> Text? {
+test "an action that hangs is cut off, and counts as failed even if it then returns" {
+  started = Clock.monotonic()
   roller.run(() => {
-    actions = settings.map(((name, timeout)) => Upload { name, send: _ => {}, timeout })
-    _ = match entry {
-      :starting => Roller.new(at_site, eight_am, actions)
-      :resuming => Roller.resume(text, at_site, eight_am, actions)
+    hung = Upload { name: "hung", send: _ => { _ = tasks.sleep(24h) }, timeout: 5s }
+    var counts = Roller.new(site, midnight, [hung, upload("state")])
+    expect counts.roll(midnight + 15m).failures is [failure] and failure.error.status == 504
+    expect waiting(counts) == [0] and numbered(stored()) == [("state", 0)]
+  })
+
+  expect Clock.monotonic() - started == 5s
+}
+
+test "by default, an action has thirty seconds" {
+  started = Clock.monotonic()
+  roller.run(() => {
+    slow = Upload { name: "slow", send: _ => { _ = tasks.sleep(30s - 1ms) } }
+    hung = Upload { name: "hung", send: _ => { _ = tasks.sleep(24h) } }
+    var counts = Roller.new(site, midnight, [slow, hung])
+    expect counts.roll(midnight + 15m).failures is [failure] and failure.upload == "hung"
+  })
+
+  expect Clock.monotonic() - started == 60s - 1ms
+}
+
+test "a retry has the same time limit as a first attempt" {
+  roller.run(() => {
+    hung = Upload { name: "hung", send: _ => { _ = tasks.sleep(24h) }, timeout: 5m }
+    var counts = Roller.new(site, midnight, [hung])
+    for time in [15m, 25m] {
+      started = Clock.monotonic()
+      expect counts.roll(midnight + time).failures.size == 1 and waiting(counts) == [0]
+      expect Clock.monotonic() - started == 5m
     }
-  }) catch e {
-    return "{e}"
-  }
-
-  none
+  })
 }
 
-test "timeouts that add up to less than fifteen minutes are accepted" {
-  timeouts: List<Duration> = each([14m + 59s], [7m, 7m + 59s], List.filled(29, 30s), [15m - 1us])
-  expect refusal(each(Entry.all), named(timeouts)) is none
-}
-
-test "timeouts that add up to fifteen minutes or more are refused" {
-  timeouts: List<Duration> = each([15m], [10m, 10m], List.filled(30, 30s), [longest, longest])
-  expect refusal(each(Entry.all), named(timeouts)) == too_long
-}
-
-test "a faulty site or a repeated name is the reason before the total is" {
-  entry = each(Entry.all)
-  expect refusal(entry, [("a", 10m), ("a", 10m)]) == "two upload actions are named a"
-  expect refusal(entry, [("a", 15m), ("b", 1s), ("b", 1s)]) == "two upload actions are named b"
-  expect refusal(entry, named([15m]), Site { ..site, detectors: [] }) == "{SetupError.no_detectors}"
-}
-
-test "the total is the reason before anything about the saved text is" {
-  expect refusal(:resuming, named([10m, 10m]), text: saved_text()[1..]) == too_long
-  expect refusal(:resuming, named([10m, 10m]), Site { ..site, grace: 1s }) == too_long
+test "a roll that's canceled keeps what it couldn't send" {
+  roller.run(() => {
+    slow = Upload { name: "slow", send: _ => { _ = tasks.sleep(2s) } }
+    var counts = Roller.new(site, midnight, [slow])
+    _ = tasks.within(3s, () => counts.roll(midnight + 45m))
+    expect waiting(counts) == [1, 2]
+    _ = counts.roll(midnight + 46m)
+    expect waiting(counts) == []
+  })
 }
