@@ -2,7 +2,7 @@
 
 import error
 import roller { Report, Roller, Upload }
-import ./helpers { describe }
+import ./helpers { describe, site, steady, time }
 
 pub port Agency {
   store(upload: Str, report: Report) -> Bool
@@ -58,4 +58,22 @@ pub fn attempted() -> List<Int> { Agency.attempts.map(attempt => attempt.report.
 
 pub fn waiting(counts: Roller) -> List<Int> {
   counts.pending().map(pending => pending.report.number)
+}
+
+// Saves at 8:30, when city has two reports waiting and state has none. After that, every action
+// works.
+pub fn text_with_backlog() -> Text {
+  Agency.down = ["city"]
+  text = roller.run(() => {
+    var counts = Roller.new(site, time(0), [upload("city"), upload("state")])
+    steady(edit counts, 0, 15)
+    _ = counts.roll(time(15))
+    steady(edit counts, 16, 30)
+    _ = counts.roll(time(30))
+    counts.save(time(30))
+  })
+
+  Agency.down = []
+  Agency.attempts = []
+  text
 }

@@ -32,7 +32,7 @@ test "a late start names every detector in the site's order, even if just one wa
   })
 }
 
-test "just under that threshold, heartbeats at an interval's two ends aren't enough" {
+test "with a threshold just under 15m, heartbeats at an interval's two ends aren't enough" {
   roller.run(() => {
     var counts = Roller.new(Site { ..site, gap_threshold: 14m + 59s }, time(0), [])
     for minute in [0, 15] { beat_every_minute(edit counts, minute, minute) }

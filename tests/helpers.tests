@@ -3,6 +3,7 @@
 import roller { Detection, Report, Roller, Site, Upload }
 
 pub const site = Site { origin: Moment.epoch(), detectors: ["north", "south"], gap_threshold: 90s }
+pub const one_detector = Site { ..site, detectors: ["north"] }
 
 // The time, in minutes after 8:00.
 pub fn time(minute: Int) -> Moment { Moment.epoch() + 8h + 1m * minute }

@@ -67,7 +67,7 @@ test "a dropout for time down names the detectors that remain, even if the retir
   })
 }
 
-test "so does a dropout for a late start, or for time down before an earlier resume" {
+test "a dropout for a late start or an earlier time down names the detectors that remain" {
   is_late = each(false, true)
   roller.run(() => {
     var counts =
@@ -116,7 +116,7 @@ test "the detectors that remain are watched as before, and more can be retired l
   })
 }
 
-test "any other difference is refused, and a retired detector can't come back" {
+test "a smaller site that differs otherwise is refused, and a retired detector can't come back" {
   roller.run(() => {
     text = with_trucks().save(time(7))
     expect Roller.resume(text, site(["south"]), time(7), working()) succeeds

@@ -27,7 +27,7 @@ test "two actions with one name are refused, and the reason gives it" {
   expect "{SetupError.duplicate_upload("agency")}" == "two upload actions are named agency"
 }
 
-test "names are compared exactly" { start(site, ["agency", "Agency", "agency ", ""]) }
+test "actions' names are compared exactly" { start(site, ["agency", "Agency", "agency ", ""]) }
 
 test "a faulty site is the reason, even if two actions share a name" {
   names: List<Text> = ["agency", "agency"]
@@ -86,14 +86,14 @@ test "timeouts that add up to fifteen minutes or more are refused" {
   expect refusal(each(Entry.all), named(timeouts)) == too_long
 }
 
-test "a faulty site or a repeated name is the reason before the total is" {
+test "a faulty site or a repeated name is the reason before the timeouts' total is" {
   entry = each(Entry.all)
   expect refusal(entry, [("a", 10m), ("a", 10m)]) == "two upload actions are named a"
   expect refusal(entry, [("a", 15m), ("b", 1s), ("b", 1s)]) == "two upload actions are named b"
   expect refusal(entry, named([15m]), Site { ..site, detectors: [] }) == "{SetupError.no_detectors}"
 }
 
-test "the total is the reason before anything about the saved text is" {
+test "the timeouts' total is the reason before anything about the saved text is" {
   expect refusal(:resuming, named([10m, 10m]), text: saved_text()[1..]) == too_long
   expect refusal(:resuming, named([10m, 10m]), Site { ..site, grace: 1s }) == too_long
 }
