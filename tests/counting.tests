@@ -1,4 +1,6 @@
-import roller { Bin, Detection, Report, Roller, Site, Tally }
+// Checks which messages are accepted, and how they're counted.
+
+import roller { Bin, Detection, Refusal, Report, Roller, Site, Tally }
 
 const noon = Moment.epoch() + 12h
 
@@ -63,3 +65,8 @@ test "counting starts with the interval that the time belongs to" {
 }
 
 expect roller.interval_length == 15m
+
+test "a refused message's reason is in words" {
+  expect "{Refusal.unknown_detector}" == "the site has no detector with that name"
+  expect "{Refusal.too_late}" == "the detection is from before the oldest open interval"
+}

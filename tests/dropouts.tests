@@ -1,7 +1,7 @@
 // Checks which intervals are dropouts, at a site with two detectors.
 
 import roller { Roller, Site }
-import ./helpers { beat_every_minute, car, close, site, steady, time }
+import ./helpers { beat_every_minute, car, close, one_detector, site, steady, time }
 
 test "an interval that was joined late is a dropout, even within the threshold" {
   roller.run(() => {
@@ -47,5 +47,16 @@ test "a silence that's within the threshold at a rollover flags only the later i
     beat_every_minute(edit counts, 0, 30, ["south"])
     for minute in [0, 5, 16, 25, 30] { counts.heartbeat("north", time(minute)) }
     expect close(edit counts, 30) == ["8:00 complete with 0", "8:15 dropout of north with 0"]
+  })
+}
+
+test "after a late start, silence is measured from the first interval's start until a heartbeat" {
+  (is_heard_early, second) =
+    each((false, "8:15 dropout of north with 0"), (true, "8:15 complete with 0"))
+  roller.run(() => {
+    var counts = Roller.new(one_detector, time(14) + 50s, [])
+    if is_heard_early { counts.heartbeat("north", time(14) + 55s) }
+    for minute in 15..30 { counts.heartbeat("north", time(minute) + 20s) }
+    expect close(edit counts, 30) == ["8:00 dropout of north with 0", second]
   })
 }

@@ -1,7 +1,9 @@
 // Checks what a Roller's counts and dropouts are after a save and a resume.
 
 import roller { Roller, Site }
-import ./helpers { car, close, restart, site, steady, time, working }
+import ./helpers {
+  beat_every_minute, car, close, one_detector, restart, site, steady, time, working,
+}
 
 test "a short reboot keeps the counts, and makes its interval a dropout" {
   (down, first) =
@@ -76,5 +78,15 @@ test "a silence from before the save is still flagged, and a future car still co
     restart(edit counts, time(10), time(10))
     steady(edit counts, 11, 30)
     expect close(edit counts, 30) == ["8:00 dropout of north with 15", "8:15 complete with 16"]
+  })
+}
+
+test "a save whose time is before an earlier roll reopens nothing, and spoils no later interval" {
+  roller.run(() => {
+    var counts = Roller.new(one_detector, time(0), [])
+    beat_every_minute(edit counts, 0, 45, ["north"])
+    _ = counts.roll(time(30))
+    restart(edit counts, time(10), time(20), one_detector)
+    expect close(edit counts, 45) == ["8:30 complete with 0"]
   })
 }

@@ -82,3 +82,9 @@ test "a resume is refused for the first reason that applies" {
   expect resume(text, smaller, early, []) fails ResumeError.before_save
   expect resume(text, smaller, time(30), []) fails ResumeError.missing_upload("city")
 }
+
+test "a refused resume's reason is in words" {
+  expect "{ResumeError.damaged}" == "the text isn't a saved roller, or is damaged"
+  expect "{ResumeError.different_site}" == "the site differs from the one that was saved"
+  expect "{ResumeError.before_save}" == "the time is before the time of the save"
+}

@@ -91,3 +91,18 @@ test "after time down, a corrected retry may be due at once" {
     expect starts(roll(edit counts, time(60))) == [time(15), time(30), time(45), time(0)]
   })
 }
+
+test "a retry that was brought forward isn't put off again by a longer delay" {
+  roller.run(() => {
+    var counts = Roller.new(one_detector, time(0), [with_delay(24h)])
+    _ = counts.roll(time(15))
+    Agency.down = []
+    for delay in [1m, 24h] {
+      counts = Roller.resume(counts.save(time(15)), one_detector, time(15), [with_delay(delay)])
+    }
+
+    expect starts(roll(edit counts, time(30))) == [time(15)]
+    expect roll(edit counts, time(30) + 59s).is_empty()
+    expect starts(roll(edit counts, time(31))) == [time(0)] and counts.pending().is_empty()
+  })
+}

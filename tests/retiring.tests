@@ -187,3 +187,15 @@ test "retired detectors' silences are remembered through more restarts, in the s
     expect not counts.save(time(30)).contains("ramp")
   })
 }
+
+test "a detector that's retired in a grace period is judged without the heartbeats still to come" {
+  roller.run(() => {
+    var counts = Roller.new(Site { ..site(["north", "ramp"]), grace: 5m }, time(0), [])
+    beat_every_minute(edit counts, 0, 50, ["north"])
+    beat_every_minute(edit counts, 0, 13, ["ramp"])
+    restart(edit counts, time(16), time(16), Site { ..site(["north"]), grace: 5m })
+    expect counts.heartbeat("ramp", time(14)) fails :unknown_detector
+    expect close(edit counts, 50)
+      == ["8:00 dropout of ramp with 0", "8:15 dropout of ramp with 0", "8:30 complete with 0"]
+  })
+}

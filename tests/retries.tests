@@ -1,7 +1,8 @@
 // Checks when failed uploads are retried, and in what order.
 
 import roller { Roller, Site, Upload }
-import ./agency { Agency, FakeAgency, attempted, numbered, stored, upload, waiting }
+import ./agency { Agency, FakeAgency, attempted, numbered, starts, stored, upload, waiting }
+import ./helpers { one_detector, time }
 
 const midnight = Moment.epoch()
 const site = Site { origin: midnight, detectors: ["north"], gap_threshold: 1m }
@@ -96,5 +97,18 @@ test "an action whose retry fails doesn't hold back the retries of the others" {
     Agency.rejected = []
     expect counts.roll(midnight + 16m).failures is [failure] and failure.upload == "down"
     expect numbered(stored()) == [("city", 0), ("state", 0)]
+  })
+}
+
+test "a new report that fails while another is waiting may be retried in the same roll" {
+  roller.run(() => {
+    var counts = Roller.new(one_detector, time(0), [upload("city")])
+    Agency.rejected = [32]
+    _ = counts.roll(time(15))
+
+    Agency.rejected = [33]
+    failures = counts.roll(time(30)).failures
+    expect starts(Agency.attempts[1..]) == [time(15), time(0), time(15)]
+    expect failures.map(failure => failure.interval) == [33, 33] and waiting(counts) == [33]
   })
 }

@@ -1,8 +1,8 @@
 // Checks the size of a saved text, and that the texts of earlier versions are still resumed.
 
-import roller { Roller, Site }
+import roller { Bin, Detection, Roller, Site }
 import ./agency { Agency, FakeAgency, described, roll, upload }
-import ./helpers { restart, site, steady, time, working }
+import ./helpers { beat_every_minute, restart, site, steady, time, working }
 
 with Agency = FakeAgency {}
 
@@ -43,5 +43,49 @@ test "a text that the first version saved is resumed, with or without retiring a
     steady(edit counts, 31, 45, detectors)
     expect described(roll(edit counts, time(45)))
       == ["city 8:30 complete with 15", "city 8:15 complete with 15", "city 8:00 complete with 15"]
+  })
+}
+
+// The version that could first retire a detector saved this, in the steps of the next test.
+const with_ramp_retired = `00000000000003c968969ceb{"at":"1970-01-01T08:20:00.000Z",`
+  + `"counter":{"site":{"origin":"1970-01-01T00:00:00.000Z","detectors":["north","south"],`
+  + `"gap_threshold":90,"grace":0},"start":"1970-01-01T08:15:00.000Z",`
+  + `"began":"1970-01-01T08:00:00.000Z","running_since":"1970-01-01T08:00:00.000Z",`
+  + `"interrupted":[],"tallies":[[33,{"counts":[[{"lane":3,"class":"truck"},1]],"total":1}]],`
+  + `"heartbeats":[["1970-01-01T08:15:00.000Z","1970-01-01T08:18:00.000Z",`
+  + `"1970-01-01T08:16:00.000Z","1970-01-01T08:19:00.000Z","1970-01-01T08:20:00.000Z",`
+  + `"1970-01-01T08:17:00.000Z"],["1970-01-01T08:15:00.000Z","1970-01-01T08:17:00.000Z",`
+  + `"1970-01-01T08:16:00.000Z"]],"retired":{"ramp":{"at":"1970-01-01T08:20:00.000Z",`
+  + `"heartbeats":["1970-01-01T08:15:00.000Z","1970-01-01T08:16:00.000Z"]}},"order":["north",`
+  + `"ramp","south"]},"uploaders":{"city":{"waiting":[{"number":32,`
+  + `"start":"1970-01-01T08:00:00.000Z","end":"1970-01-01T08:15:00.000Z",`
+  + `"outcome":{"complete":{"counts":[],"total":0}}}],"retry_at":"1970-01-01T08:16:00.000Z"}}}`
+
+test "a Roller that has retired a detector is still saved as the same text" {
+  Agency.down = ["city"]
+  roller.run(() => {
+    var counts =
+      Roller.new(Site { ..site, detectors: ["north", "ramp", "south"] }, time(0), [upload("city")])
+    for (detector, last) in [("north", 20), ("ramp", 16), ("south", 17)] {
+      beat_every_minute(edit counts, 0, last, [detector])
+    }
+
+    counts.detect(Detection { detector: "ramp", lane: 3, class: "truck", at: time(16) })
+    _ = counts.roll(time(15))
+    counts = Roller.resume(counts.save(time(20)), site, time(20), [upload("city")])
+    expect counts.save(time(20)) == with_ramp_retired
+  })
+}
+
+test "a text with a retired detector is resumed with its silence, its truck and a waiting report" {
+  roller.run(() => {
+    var counts = Roller.resume(with_ramp_retired, site, time(20), [upload("city")])
+    beat_every_minute(edit counts, 21, 30)
+    attempts = roll(edit counts, time(30))
+    expect described(attempts)
+      == ["city 8:15 dropout of ramp and south with 1", "city 8:00 complete with 0"]
+    expect attempts[0].report.outcome is :dropout(dropout)
+      and dropout.partial.count(Bin { lane: 3, class: "truck" }) == 1
+    expect counts.pending().is_empty()
   })
 }

@@ -15,6 +15,25 @@ test "a threshold is refused if it would let a detector be dead for a whole inte
   expect roller.run(() => { _ = Roller.new(lax, time(0), []) }) fails :threshold_too_long
 }
 
+// Returns why a Roller can't start at this site and time, or none if it can.
+fn site_refusal(faulty: Site, now: Moment = time(0)) -> Text? {
+  roller.run(() => { _ = Roller.new(faulty, now, []) }) catch e { return "{e}" }
+  none
+}
+
+test "a refused site's reason is in words" {
+  earliest = Moment.checked_from_micros(-(1 << 59)) else panic("it's in range")
+  expect site_refusal(Site { ..site, detectors: [] }) == "a site needs at least one detector"
+  expect site_refusal(Site { ..site, detectors: ["north", "north"] })
+    == "two detectors are named north"
+  expect site_refusal(Site { ..site, gap_threshold: 0s })
+    == "the gap threshold has to be more than zero"
+  expect site_refusal(Site { ..site, gap_threshold: 15m })
+    == "the gap threshold has to be less than fifteen minutes"
+  expect site_refusal(Site { ..site, grace: -1us }) == "the grace period can't be negative"
+  expect site_refusal(site, earliest) == "the first interval would start before the earliest Moment"
+}
+
 fn start(at_site: Site, names: [Text]) {
   roller.run(() => {
     _ = Roller.new(at_site, time(0), names.map(name => Upload { name, send: _ => {} }))
