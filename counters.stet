@@ -1,58 +1,11 @@
 // Keeps the open intervals, and closes them in order. It uses no ports, so it's told the time.
 
-import json { Json }
-import time
 import ./intervals { interval_length, interval_of, is_within, start_micros }
+import ./reports { Dropout, Outcome, Report }
+import ./setup_errors { SetupError }
+import ./sites { Site, has_no_repeats }
 import ./tallies { Bin, Tally }
 import ./watches { Watch, is_enough, was_overdue }
-
-pub data Site {
-  // Any time at which an interval starts. It may be in the past or the future.
-  origin: Moment,
-
-  // The names of all the detectors, each of which has to send heartbeats.
-  detectors: List<Text>,
-
-  // The longest silence that isn't a dropout. It has to be under fifteen minutes.
-  gap_threshold: time.Seconds,
-
-  // How long an interval stays open after its end, for messages that are still on their way.
-  grace: time.Seconds = 0s,
-}
-
-// Whether this is the same as another site, but for any detectors that it leaves out.
-pub fn Site.only_leaves_out(self, whole: Site) -> Bool {
-  claim result == @is_part_of(whole)
-
-  names = Set.of(@detectors)
-  self == Site { ..whole, detectors: whole.detectors.filter(name => names.has(name)) }
-}
-
-pub type SetupError =
-  | no_detectors
-  | duplicate_detector(Text)
-  | threshold_not_positive
-  | threshold_too_long
-  | negative_grace
-  | start_too_early
-  | duplicate_upload(Text)
-  | timeouts_too_long
-
-SetupError is Shown {
-  fn text(self) -> Text {
-    match self {
-      :no_detectors => "a site needs at least one detector"
-      :duplicate_detector(name) => "two detectors are named {name}"
-      :threshold_not_positive => "the gap threshold has to be more than zero"
-      :threshold_too_long => "the gap threshold has to be less than fifteen minutes"
-      :negative_grace => "the grace period can't be negative"
-      :start_too_early => "the first interval would start before the earliest Moment"
-      :duplicate_upload(name) => "two upload actions are named {name}"
-      :timeouts_too_long =>
-        "the upload actions' timeouts have to add up to less than fifteen minutes"
-    }
-  }
-}
 
 // `at` is the time that the detector stamped on it.
 pub data Detection { detector: Text, lane: Int, class: Text, at: Moment }
@@ -68,17 +21,6 @@ Refusal is Shown {
     }
   }
 }
-
-// A closed interval, which includes `start` and leaves out `end`.
-pub data Report { number: Int, start: Moment, end: Moment, outcome: Outcome }
-
-Report is Json
-
-// A dropout's tally is kept in a case of its own, so that it can't be mistaken for a full count.
-pub type Outcome = complete(Tally) | dropout(Dropout)
-
-// `partial` has the vehicles that were detected anyway, which may be only some of the traffic.
-pub data Dropout { silent_detectors: List<Text>, partial: Tally }
 
 // The intervals from `first` to `last`, both included.
 pub data Span { first: Int, last: Int }
@@ -463,28 +405,6 @@ fn check_all(
   silent
 }
 
-// Whether this has only detectors of another site, in the same order, and nothing else differs.
-pub spec fn Site.is_part_of(self, whole: Site) -> Bool {
-  @origin == whole.origin
-    and @gap_threshold == whole.gap_threshold
-    and @grace == whole.grace
-    and @detectors == whole.detectors.filter(name => @detectors.has(name))
-}
-
-// A sound site is part of itself, and each of its parts that has a detector is sound.
-pub proof fn parts_are_usable(site: Site, whole: Site) {
-  require whole.is_usable_at(whole.origin)
-
-  claim if site == whole { site.is_part_of(whole) }
-  claim if site.detectors.size > 0 and site.is_part_of(whole) { site.is_usable_at(site.origin) }
-}
-
-// Whether any time from `stopped` up to `resumed` is in an interval or its grace period.
-pub spec fn Site.is_overlapped(self, number: Int, stopped: Moment, resumed: Moment) -> Bool {
-  max(stopped.micros(), start_micros(@origin, number))
-    < min(resumed.micros(), start_micros(@origin, number + 1) + @grace.micros())
-}
-
 // Whether a Counter could have saved this.
 pub spec fn SavedCounter.fits(self) -> Bool {
   @site.is_usable_at(@start)
@@ -634,14 +554,6 @@ pub proof fn resumes_carry_on(
   }
 }
 
-// Whether counting can start at this site and time.
-pub spec fn Site.is_usable_at(self, now: Moment) -> Bool {
-  has_names = @detectors.size > 0 and has_no_repeats(@detectors)
-  earliest = -(1 << 59)
-  has_start = start_micros(@origin, interval_of(@origin, now)) >= earliest
-  has_names and 0s < @gap_threshold < 15m and @grace >= 0s and has_start
-}
-
 // Whether this has just started at a site, in the interval of `now`, and has had no messages.
 pub spec fn Counter.is_new(self, site: Site, now: Moment) -> Bool {
   @site == site
@@ -764,21 +676,6 @@ pub spec fn Counter.retired_at(self, detector: Str) -> Moment? {
 // When a detector was retired, if it was watched in an interval that's still open.
 spec fn Counter.recently_retired_at(self, detector: Str) -> Moment? {
   if @retired_at(detector) is some(at) and at > @start { at } else { none }
-}
-
-spec fn Report.tally(self) -> Tally {
-  match @outcome {
-    :complete(tally) => tally
-    :dropout(dropout) => dropout.partial
-  }
-}
-
-spec fn Report.blames(self, detector: Str) -> Bool {
-  @outcome is :dropout(dropout) and dropout.silent_detectors.has(detector)
-}
-
-spec fn has_no_repeats(names: [Text]) -> Bool {
-  every i in 0..names.size { not names[..i].has(names[i]) }
 }
 
 spec fn total_of(tallies: Map<Int, Tally>, number: Int) -> Int { tallies.get(number)?.total else 0 }

@@ -42,7 +42,7 @@ internal fn Roller.restarted(
     }
   }
 
-  proof counters.parts_are_usable(site, @counter.site)
+  proof sites.parts_are_usable(site, @counter.site)
   text = @save(stopped)
   prove if Save.read(text) is some(save) {
     site.is_part_of(save.counter.site) == site.is_part_of(@counter.site)

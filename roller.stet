@@ -10,17 +10,22 @@ import json
 import runs
 import ./counters { Counter }
 import ./intervals
+import ./reports
 import ./saves { Save }
+import ./setup_errors
+import ./sites
 import ./tallies
-import ./uploads { SavedUploader, Uploader, is_backlog }
+import ./uploads {
+  SavedUploader, Uploader, check_actions, has_distinct_names, has_short_timeouts, is_backlog,
+}
 
-pub type Site = counters.Site
-pub type SetupError = counters.SetupError
+pub type Site = sites.Site
+pub type SetupError = setup_errors.SetupError
 pub type Detection = counters.Detection
 pub type Refusal = counters.Refusal
-pub type Report = counters.Report
-pub type Outcome = counters.Outcome
-pub type Dropout = counters.Dropout
+pub type Report = reports.Report
+pub type Outcome = reports.Outcome
+pub type Dropout = reports.Dropout
 pub type Tally = tallies.Tally
 pub type Bin = tallies.Bin
 pub type Upload = uploads.Upload
@@ -94,49 +99,10 @@ pub fn Roller.new(take site: Site, now: Moment, take actions: List<Upload>) -> R
   }
 
   counter = Counter.new(site, now)
-  check_names(actions)
-  check_timeouts(actions)
+  check_actions(actions)
   uploaders = actions.map(upload => Uploader.new(upload, counter.oldest))
   proof timeouts_are_kept(actions, uploaders)
   Roller { counter, uploaders }
-}
-
-fn check_names(actions: [Upload]) fails SetupError {
-  claim if has_distinct_names(actions) { succeeds } else { fails :duplicate_upload(_) }
-
-  var names = Set<Text>()
-  for at, upload in actions {
-    invariant every name: Text {
-      names.has(name) == any earlier in 0..at { actions[earlier].name == name }
-    }
-
-    if names.has(upload.name) { fail :duplicate_upload(upload.name) }
-    names.add(upload.name)
-  }
-}
-
-fn check_timeouts(actions: [Upload]) fails SetupError {
-  claim if has_short_timeouts(actions) { succeeds } else { fails :timeouts_too_long }
-
-  // A sum of Durations stops at the longest one, so it can't overflow.
-  var total = 0s
-  for at, upload in actions {
-    invariant total.micros() == min(actions[..at].sum(each => each.timeout.micros()), 1 << 60)
-
-    total += upload.timeout
-  }
-
-  if total >= interval_length { fail :timeouts_too_long }
-}
-
-spec fn has_distinct_names(actions: [Upload]) -> Bool {
-  every at, upload in actions {
-    every earlier in 0..at { actions[earlier].name != upload.name }
-  }
-}
-
-spec fn has_short_timeouts(actions: [Upload]) -> Bool {
-  actions.sum(upload => upload.timeout.micros()) < 15m.micros()
 }
 
 // Returns a text to store, for `Roller.resume`. Hand over the messages that had arrived by `now`

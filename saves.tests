@@ -1,4 +1,5 @@
-import ./counters { Counter, Detection, Site }
+import ./counters { Counter, Detection }
+import ./sites { Site }
 
 const noon = Moment.epoch() + 12h
 const site = Site { origin: Moment.epoch(), detectors: ["nörth"], gap_threshold: 90s }

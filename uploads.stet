@@ -2,7 +2,9 @@
 
 import error
 import tasks
-import ./counters { Report }
+import ./intervals { interval_length }
+import ./reports { Report }
+import ./setup_errors { SetupError }
 
 pub data Upload {
   // Says which action a failure came from, so each needs its own.
@@ -19,6 +21,58 @@ pub data Upload {
   // Keeps a long backlog from tying up one call of `roll`.
   retries_per_roll: Int = 10,
 } where timeout > 0s, retry_delay > 0s, retries_per_roll > 0
+
+// Fails unless one Roller can have all of these actions.
+pub fn check_actions(actions: [Upload]) fails SetupError {
+  claim if not has_distinct_names(actions) {
+    fails :duplicate_upload(_)
+  } else if not has_short_timeouts(actions) {
+    fails :timeouts_too_long
+  } else {
+    succeeds
+  }
+
+  check_names(actions)
+  check_timeouts(actions)
+}
+
+fn check_names(actions: [Upload]) fails SetupError {
+  claim if has_distinct_names(actions) { succeeds } else { fails :duplicate_upload(_) }
+
+  var names = Set<Text>()
+  for at, upload in actions {
+    invariant every name: Text {
+      names.has(name) == any earlier in 0..at { actions[earlier].name == name }
+    }
+
+    if names.has(upload.name) { fail :duplicate_upload(upload.name) }
+    names.add(upload.name)
+  }
+}
+
+pub spec fn has_distinct_names(actions: [Upload]) -> Bool {
+  every at, upload in actions {
+    every earlier in 0..at { actions[earlier].name != upload.name }
+  }
+}
+
+fn check_timeouts(actions: [Upload]) fails SetupError {
+  claim if has_short_timeouts(actions) { succeeds } else { fails :timeouts_too_long }
+
+  // A sum of Durations stops at the longest one, so it can't overflow.
+  var total = 0s
+  for at, upload in actions {
+    invariant total.micros() == min(actions[..at].sum(each => each.timeout.micros()), 1 << 60)
+
+    total += upload.timeout
+  }
+
+  if total >= interval_length { fail :timeouts_too_long }
+}
+
+pub spec fn has_short_timeouts(actions: [Upload]) -> Bool {
+  actions.sum(upload => upload.timeout.micros()) < 15m.micros()
+}
 
 pub data UploadFailure { upload: Text, interval: Int, error: error.Error }
 
