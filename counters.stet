@@ -63,23 +63,17 @@ pub fn Counter.new(take site: Site, now: Moment) -> Counter fails SetupError {
   claim succeeds == (old site).is_usable_at(now)
   claim if succeeds { result.is_new(old site, now) }
 
-  if site.detectors.is_empty() { fail :no_detectors }
-  if site.gap_threshold <= 0s { fail :threshold_not_positive }
-  if site.grace < 0s { fail :negative_grace }
   oldest = interval_of(site.origin, now)
-  start = Moment.checked_from_micros(site.origin.micros() + oldest * interval_length.micros())
-    else fail :start_too_early
-
+  start = site.origin + interval_length * oldest
   var watches = Map<Text, Watch>()
-  for name in site.detectors {
-    // With one name for two detectors, the live one's heartbeats would cover for the dead one.
-    if watches.has(name) { fail :duplicate_detector(name) }
+  for at, name in site.detectors {
+    invariant every other: Text { watches.has(other) == site.detectors[..at].has(other) }
+    invariant watches.size <= at and (watches.size == at) == has_no_repeats(site.detectors[..at])
+
     watches[name] = Watch.new(start)
   }
 
-  // A detector could be dead for a whole interval, which would look like an empty road.
-  if site.gap_threshold >= interval_length { fail :threshold_too_long }
-
+  site.check(now, has_repeats: watches.size < site.detectors.size)
   Counter { site, oldest, start, began: start, running_since: now, watches }
 }
 

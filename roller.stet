@@ -146,8 +146,9 @@ pub fn Roller.resume(text: [u8], site: Site, now: Moment, actions: [Upload]) -> 
     fails ResumeError.damaged
   }
 
-  // This only checks the site and the actions. The origin is a start that's never too early.
-  _ = Roller.new(site, site.origin, actions)
+  // The first interval is the saved one, so the origin stands in as a start that's never too early.
+  site.check(site.origin, has_repeats: Set.of(site.detectors).size < site.detectors.size)
+  check_actions(actions)
 
   save = Save.read(text) else fail ResumeError.damaged
   spec as_read = save

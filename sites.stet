@@ -1,7 +1,8 @@
 // A site's detectors and settings, and which sites can be counted or resumed as one another.
 
 import time
-import ./intervals { interval_of, start_micros }
+import ./intervals { interval_length, interval_of, start_micros }
+import ./setup_errors { SetupError }
 
 pub data Site {
   // Any time at which an interval starts. It may be in the past or the future.
@@ -15,6 +16,35 @@ pub data Site {
 
   // How long an interval stays open after its end, for messages that are still on their way.
   grace: time.Seconds = 0s,
+}
+
+// Fails unless counting can start at this site, in the interval that `now` belongs to. It's told
+// whether a name is repeated, since a new Counter learns that from its map at no extra cost.
+pub fn Site.check(self, now: Moment, has_repeats: Bool) fails SetupError {
+  proved require has_repeats == not has_no_repeats(@detectors)
+
+  claim if @is_usable_at(now) {
+    succeeds
+  } else {
+    fails reason and reason is not :duplicate_upload(_) | :timeouts_too_long
+  }
+
+  if @detectors.is_empty() { fail :no_detectors }
+  if @gap_threshold <= 0s { fail :threshold_not_positive }
+  if @grace < 0s { fail :negative_grace }
+  start = @origin.micros() + interval_of(@origin, now) * interval_length.micros()
+  if Moment.checked_from_micros(start) is none { fail :start_too_early }
+
+  // With one name for two detectors, the live one's heartbeats would cover for the dead one.
+  if has_repeats {
+    var names = Set<Text>()
+    for name in @detectors {
+      if not names.add(name) { fail :duplicate_detector(name) }
+    }
+  }
+
+  // A detector could be dead for a whole interval, which would look like an empty road.
+  if @gap_threshold >= interval_length { fail :threshold_too_long }
 }
 
 // Whether counting can start at this site and time.
