@@ -4,7 +4,7 @@
 part counters/closing, counters/time_down, counters/retiring, counters/saving
 part counters/restart_proofs
 
-import ./intervals { interval_length, interval_of, is_within, start_micros }
+import ./intervals { interval_length, interval_of, is_within, max_moment_micros, start_micros }
 import ./reports { Dropout, Outcome, Report }
 import ./setup_errors { SetupError }
 import ./sites { Site, has_no_repeats }

@@ -3,6 +3,11 @@
 
 pub const interval_length = 15m
 
+// A Moment is at most this far from 1970, and a Duration at most this long. Stet's arithmetic on
+// them stops at those ends instead of overflowing, which claims in microseconds have to allow for.
+pub const max_moment_micros = 1 << 59
+pub const max_duration_micros = 1 << 60
+
 pub fn interval_of(origin: Moment, at: Moment) -> Int {
   claim is_within(origin, result, at)
 

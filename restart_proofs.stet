@@ -30,7 +30,7 @@ internal fn Roller.restarted(
   claim if succeeds {
     every before in @uploaders {
       before.waiting.size == 0
-        or any after in result.uploaders { after.carries_on_from(before, @counter.due_micros()) }
+        or any after in result.uploaders { after.carries_on_from(before, @counter.due_time()) }
     }
   }
 
@@ -38,7 +38,7 @@ internal fn Roller.restarted(
   claim if succeeds {
     every after in result.uploaders {
       after.waiting.size == 0
-        or any before in @uploaders { after.carries_on_from(before, @counter.due_micros()) }
+        or any before in @uploaders { after.carries_on_from(before, @counter.due_time()) }
     }
   }
 
@@ -74,14 +74,13 @@ proof fn resumes_carry_on(
   claim read_back is some(save)
     and after.counter.carries_on_from(before.counter, site, save.at, now)
   claim every earlier in before.uploaders {
-    earlier.waiting.size == 0 or any later in after.uploaders {
-      later.carries_on_from(earlier, before.counter.due_micros())
-    }
+    earlier.waiting.size == 0
+      or any later in after.uploaders { later.carries_on_from(earlier, before.counter.due_time()) }
   }
 
   claim every later in after.uploaders {
     later.waiting.size == 0 or any earlier in before.uploaders {
-      later.carries_on_from(earlier, before.counter.due_micros())
+      later.carries_on_from(earlier, before.counter.due_time())
     }
   }
 
@@ -89,14 +88,14 @@ proof fn resumes_carry_on(
   counters.resumes_carry_on(before.counter, save.counter, after.counter, site, save.at, now)
   prove every later in after.uploaders {
     if save.uploaders.get(later.upload.name) is some(saved) {
-      later.is_restored_from(saved, before.counter.due_micros())
+      later.is_restored_from(saved, before.counter.due_time())
     }
   }
 
   prove every earlier in before.uploaders {
     every later in after.uploaders {
       if later.upload.name == earlier.upload.name {
-        later.carries_on_from(earlier, before.counter.due_micros())
+        later.carries_on_from(earlier, before.counter.due_time())
       }
     }
   } by {
@@ -104,7 +103,7 @@ proof fn resumes_carry_on(
       earlier,
       save.uploaders[earlier.upload.name],
       later,
-      before.counter.due_micros(),
+      before.counter.due_time(),
     )
   }
 }
@@ -146,7 +145,7 @@ spec fn Roller.has_uploaders_from(
     identical(uploader.upload, actions[at])
       and uploader.first == @counter.oldest
       and if backlogs.get(actions[at].name) is some(saved) {
-        uploader.is_restored_from(saved, @counter.due_micros())
+        uploader.is_restored_from(saved, @counter.due_time())
       } else {
         uploader.waiting.size == 0
       }

@@ -53,7 +53,7 @@ pub unique type Roller { counter: Counter, uploaders: List<Uploader> }
   claim @uploaders.sum(uploader => uploader.upload.timeout.micros()) < 15m.micros()
 
   // No report waits on a delay that its action no longer has.
-  claim every uploader in @uploaders { uploader.retries_soon_after(@counter.due_micros()) }
+  claim every uploader in @uploaders { uploader.retries_soon_after(@counter.due_time()) }
 
 // What one call of `roll` did.
 pub data Rollover { closed: List<Report>, failures: List<UploadFailure> }
@@ -278,7 +278,7 @@ pub fn Roller.roll(edit self, now: Moment) -> Rollover uses Clock.monotonic, tas
 
   claim before Uploader.send_new(_, report) { (old @counter).is_true_report(report) }
 
-  spec latest = max(now.micros(), (old @counter).due_micros())
+  spec latest = max(now, (old @counter).due_time())
   started = Clock.monotonic()
   var closed = List<Report>(), failures = List<UploadFailure>()
   while @counter.close_next(now) is some(report) {
@@ -304,7 +304,7 @@ pub fn Roller.roll(edit self, now: Moment) -> Rollover uses Clock.monotonic, tas
   }
 
   // Retries come last, and give way to the next interval, so that a new one doesn't wait for them.
-  prove latest <= @counter.due_micros()
+  prove latest <= @counter.due_time()
   next_due = started + @counter.time_until_due(now)
   for edit uploader in @uploaders {
     if uploader.retry(now, next_due) is some(failure) { failures.push(failure) }

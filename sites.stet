@@ -1,7 +1,7 @@
 // A site's detectors and settings, and which sites can be counted or resumed as one another.
 
 import time
-import ./intervals { interval_length, interval_of, start_micros }
+import ./intervals { interval_length, interval_of, max_moment_micros, start_micros }
 import ./setup_errors { SetupError }
 
 pub data Site {
@@ -50,8 +50,7 @@ pub fn Site.check(self, now: Moment, has_repeats: Bool) fails SetupError {
 // Whether counting can start at this site and time.
 pub spec fn Site.is_usable_at(self, now: Moment) -> Bool {
   has_names = @detectors.size > 0 and has_no_repeats(@detectors)
-  earliest = -(1 << 59)
-  has_start = start_micros(@origin, interval_of(@origin, now)) >= earliest
+  has_start = start_micros(@origin, interval_of(@origin, now)) >= -max_moment_micros
   has_names and 0s < @gap_threshold < 15m and @grace >= 0s and has_start
 }
 

@@ -2,7 +2,7 @@
 
 import error
 import tasks
-import ./intervals { interval_length }
+import ./intervals { interval_length, max_duration_micros }
 import ./reports { Report }
 import ./setup_errors { SetupError }
 
@@ -62,7 +62,8 @@ fn check_timeouts(actions: [Upload]) fails SetupError {
   // A sum of Durations stops at the longest one, so it can't overflow.
   var total = 0s
   for at, upload in actions {
-    invariant total.micros() == min(actions[..at].sum(each => each.timeout.micros()), 1 << 60)
+    invariant total.micros()
+      == min(actions[..at].sum(each => each.timeout.micros()), max_duration_micros)
 
     total += upload.timeout
   }
@@ -160,7 +161,7 @@ pub fn Uploader.restore(
   proved require is_backlog(saved.waiting, first)
 
   claim result.first == first and result.next == first and identical(result.upload, old upload)
-  claim result.is_restored_from(saved, due.micros())
+  claim result.is_restored_from(saved, due)
 
   latest = due + upload.retry_delay
   Uploader {
@@ -342,9 +343,11 @@ pub spec fn Uploader.is_retry_due(self, now: Moment) -> Bool {
   @waiting.size > 0 and not (@retry_at is some(due) and now < due)
 }
 
-// Whether any planned retry is at most the action's delay after this time, in microseconds.
-pub spec fn Uploader.retries_soon_after(self, time: Int) -> Bool {
-  if @retry_at is some(planned) { planned.micros() <= time + @upload.retry_delay.micros() }
+// Whether any planned retry is at most the action's delay after this time.
+pub spec fn Uploader.retries_soon_after(self, time: Moment) -> Bool {
+  if @retry_at is some(planned) {
+    planned.micros() <= time.micros() + @upload.retry_delay.micros()
+  }
 }
 
 pub spec fn Uploader.is_same_action(self, other: Uploader) -> Bool {
@@ -356,17 +359,17 @@ pub spec fn Uploader.is_saved_as(self, saved: SavedUploader) -> Bool {
   @waiting.items() == saved.waiting and @retry_at == saved.retry_at
 }
 
-pub spec fn Uploader.is_restored_from(self, saved: SavedUploader, due: Int) -> Bool {
+pub spec fn Uploader.is_restored_from(self, saved: SavedUploader, due: Moment) -> Bool {
   identical(@waiting.items(), saved.waiting)
     and identical(@carried, saved.waiting)
     and @has_brought_forward(saved.retry_at, due)
 }
 
 // Whether the retry is as it was planned, or at the action's delay after `due` if that's sooner.
-spec fn Uploader.has_brought_forward(self, planned: Moment?, due: Int) -> Bool {
+spec fn Uploader.has_brought_forward(self, planned: Moment?, due: Moment) -> Bool {
   if planned is some(before) {
     @retry_at is some(after)
-      and after.micros() == min(before.micros(), due + @upload.retry_delay.micros())
+      and after.micros() == min(before.micros(), due.micros() + @upload.retry_delay.micros())
   } else {
     @retry_at is none
   }
@@ -374,14 +377,19 @@ spec fn Uploader.has_brought_forward(self, planned: Moment?, due: Int) -> Bool {
 
 // Whether this has the name, the waiting reports and the planned retry that another had. Only a
 // shorter delay may have brought that retry forward.
-pub spec fn Uploader.carries_on_from(self, before: Uploader, due: Int) -> Bool {
+pub spec fn Uploader.carries_on_from(self, before: Uploader, due: Moment) -> Bool {
   @upload.name == before.upload.name
     and @waiting.items() == before.waiting.items()
     and @has_brought_forward(before.retry_at, due)
     and (@retry_at == before.retry_at or @upload.retry_delay < before.upload.retry_delay)
 }
 
-pub proof fn restores_carry_on(before: Uploader, saved: SavedUploader, after: Uploader, due: Int) {
+pub proof fn restores_carry_on(
+  before: Uploader,
+  saved: SavedUploader,
+  after: Uploader,
+  due: Moment,
+) {
   claim if before.is_saved_as(saved)
       and before.retries_soon_after(due)
       and after.is_restored_from(saved, due)

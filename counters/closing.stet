@@ -2,14 +2,8 @@
 
 part of counters
 
-// When the oldest open interval is due to close, or the latest Moment if that's sooner.
-pub fn Counter.due_at(self) -> Moment {
-  claim result.micros() == min(@due_micros(), 1 << 59)
-
-  @start + interval_length + @site.grace
-}
-
-// How long it is until the oldest open interval can be closed.
+// How long it is until the oldest open interval can be closed. This isn't `@due_at() - now`, which
+// stops at the latest Moment, and so would close an interval then that isn't yet due.
 pub fn Counter.time_until_due(self, now: Moment) -> Duration {
   claim (result <= 0s) == @is_due(@oldest, now)
 
@@ -21,9 +15,17 @@ pub spec fn Counter.is_due(self, number: Int, now: Moment) -> Bool {
   now.micros() >= start_micros(@site.origin, number + 1) + @site.grace.micros()
 }
 
-// When the oldest open interval is due to close, in microseconds since 1970.
-pub spec fn Counter.due_micros(self) -> Int {
-  start_micros(@site.origin, @oldest + 1) + @site.grace.micros()
+// When the oldest open interval is due to close, or the latest Moment if that's sooner.
+pub fn Counter.due_at(self) -> Moment {
+  claim result == @due_time()
+
+  @start + @time_until_due(@start)
+}
+
+// What `due_at` has to return, worked out from the interval's number.
+pub spec fn Counter.due_time(self) -> Moment {
+  exact = start_micros(@site.origin, @oldest + 1) + @site.grace.micros()
+  Moment.epoch() + 1us * min(exact, max_moment_micros)
 }
 
 // Closes the oldest open interval, unless it or its grace period is still running.

@@ -43,3 +43,10 @@ test "an interval that was joined partway through is a dropout" {
 
   expect counter.close(noon + 15m).silent() == ["north", "south"]
 }
+
+test "an interval that would be due after the latest Moment never closes" {
+  latest = Moment.checked_from_micros(1 << 59) else panic("it's in range")
+  (start, grace) = each((latest, 0s), (noon, Duration.from_seconds(Int.max_value())))
+  var counter = Counter.new(Site { ..site, grace }, start)
+  expect counter.due_at() == latest and counter.close_next(latest) is none
+}
