@@ -110,9 +110,7 @@ pub fn Counter.detect(edit self, detection: Detection) fails Refusal {
   claim succeeds == (@site.detectors.has(detection.detector) and is_open)
   claim (fails :unknown_detector) == not @site.detectors.has(detection.detector)
   claim if succeeds { @accepted == old @accepted + [detection] } else { identical(self, old self) }
-  claim @oldest == old @oldest and @site == old @site and identical(@watches, old @watches)
-  claim @began == old @began and @running_since == old @running_since
-  claim @interrupted == old @interrupted and identical(@carried, old @carried)
+  claim @is_same_but_for_detections(old self)
 
   // Nothing would notice if an unlisted detector died.
   watch = @watches.get(detection.detector) else fail :unknown_detector
@@ -122,6 +120,10 @@ pub fn Counter.detect(edit self, detection: Detection) fails Refusal {
   edit tally = @tallies.get_or_insert_by(number, Tally.new)
   tally.add(Bin { lane: detection.lane, class: detection.class })
   @accepted = proof_only(@accepted + [detection])
+}
+
+pub spec fn Counter.is_same_but_for_detections(self, before: Counter) -> Bool {
+  identical(self, Counter { ..before, accepted: @accepted, tallies: @tallies })
 }
 
 // How many vehicles have been accepted for an interval, before and since the last restart.
@@ -156,18 +158,17 @@ pub fn Counter.heartbeat(edit self, detector: Str, at: Moment) fails Refusal {
   claim succeeds == @site.detectors.has(detector)
   claim if succeeds { @heard(detector) == (old self).heard(detector) + [at] }
   claim if fails { identical(self, old self) }
-  claim every other: Text {
-    other == detector or @heard(other) == (old self).heard(other)
-  }
-
-  claim @oldest == old @oldest and @site == old @site and @accepted == old @accepted
-  claim @began == old @began and @running_since == old @running_since
-  claim @interrupted == old @interrupted and identical(@carried, old @carried)
-  claim every name: Text { @retired_at(name) == (old self).retired_at(name) }
+  claim @is_same_but_for_heartbeats_of(detector, old self)
 
   edit watch = @watches.get(detector) else fail :unknown_detector
   if watch.retired_at is not none { fail :unknown_detector }
   watch.hear(at)
+}
+
+pub spec fn Counter.is_same_but_for_heartbeats_of(self, detector: Str, before: Counter) -> Bool {
+  identical(self, Counter { ..before, watches: @watches })
+    and (every name: Text { name == detector or @heard(name) == before.heard(name) })
+    and every name: Text { @retired_at(name) == before.retired_at(name) }
 }
 
 // Every heartbeat that this detector has sent, but for those that a save didn't need.

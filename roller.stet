@@ -211,12 +211,8 @@ pub fn Roller.detect(edit self, detection: Detection) fails Refusal {
 
   claim if succeeds { @counter.accepted == before.accepted + [detection] }
   claim if fails { identical(@counter, before) }
-  claim @counter.site == before.site and @counter.oldest == before.oldest
-  claim @counter.began == before.began and @counter.running_since == before.running_since
-  claim @counter.interrupted == before.interrupted and identical(@counter.carried, before.carried)
-  claim every name: Text { @counter.heard(name) == before.heard(name) }
-  claim every name: Text { @counter.retired_at(name) == before.retired_at(name) }
-  claim identical(@uploaders, old @uploaders)
+  claim @counter.is_same_but_for_detections(before)
+  claim identical(self, Roller { ..old self, counter: @counter })
 
   @counter.detect(detection)
 }
@@ -229,15 +225,8 @@ pub fn Roller.heartbeat(edit self, detector: Str, at: Moment) fails Refusal {
   claim if before.site.detectors.has(detector) { succeeds } else { fails :unknown_detector }
   claim if succeeds { @counter.heard(detector) == before.heard(detector) + [at] }
   claim if fails { identical(@counter, before) }
-  claim every other: Text {
-    other == detector or @counter.heard(other) == before.heard(other)
-  }
-
-  claim @counter.site == before.site and @counter.oldest == before.oldest
-  claim @counter.began == before.began and @counter.running_since == before.running_since
-  claim @counter.interrupted == before.interrupted and identical(@counter.carried, before.carried)
-  claim @counter.accepted == before.accepted and identical(@uploaders, old @uploaders)
-  claim every name: Text { @counter.retired_at(name) == before.retired_at(name) }
+  claim @counter.is_same_but_for_heartbeats_of(detector, before)
+  claim identical(self, Roller { ..old self, counter: @counter })
 
   @counter.heartbeat(detector, at)
 }

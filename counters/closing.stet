@@ -65,13 +65,15 @@ pub fn Counter.close_next(edit self, now: Moment) -> Report? {
   report
 }
 
+// Whether these differ only in how many intervals have closed.
 pub spec fn Counter.has_same_messages(self, other: Counter) -> Bool {
-  @site == other.site
-    and @began == other.began
-    and @running_since == other.running_since
-    and @interrupted == other.interrupted
-    and identical(@carried, other.carried)
-    and @accepted == other.accepted
+  identical(self, Counter {
+    ..other,
+    oldest: @oldest,
+    start: @start,
+    tallies: @tallies,
+    watches: @watches,
+  })
     and (every name: Text { @heard(name) == other.heard(name) })
     and every name: Text { @retired_at(name) == other.retired_at(name) }
 }
