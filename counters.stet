@@ -9,7 +9,7 @@ import ./reports { Dropout, Outcome, Report }
 import ./setup_errors { SetupError }
 import ./sites { Site, has_no_repeats }
 import ./tallies { Bin, Tally }
-import ./watches { Watch, is_enough, was_overdue }
+import ./watches { Watch, is_enough, is_overdue, silences_are_kept, was_overdue }
 
 pub type Counter {
   pub readonly site: Site,

@@ -101,7 +101,7 @@ pub fn Roller.new(take site: Site, now: Moment, take actions: List<Upload>) -> R
   counter = Counter.new(site, now)
   check_actions(actions)
   uploaders = actions.map(upload => Uploader.new(upload, counter.oldest))
-  proof timeouts_are_kept(actions, uploaders)
+  proof uploads.timeouts_are_kept(actions, uploaders)
   Roller { counter, uploaders }
 }
 
@@ -191,7 +191,7 @@ fn Roller.restore(
     none => Uploader.new(upload, counter.oldest)
   })
 
-  proof timeouts_are_kept(actions, uploaders)
+  proof uploads.timeouts_are_kept(actions, uploaders)
   Roller { counter, uploaders }
 }
 

@@ -124,6 +124,15 @@ pub fn Uploader.new(take upload: Upload, first: Int) -> Uploader {
   Uploader { upload, first, next: first }
 }
 
+// So a Roller's claim about its timeouts follows from `check_actions`.
+pub proof fn timeouts_are_kept(actions: [Upload], uploaders: [Uploader]) {
+  require uploaders.size == actions.size
+  require every at, uploader in uploaders { uploader.upload.timeout == actions[at].timeout }
+
+  claim uploaders.sum(uploader => uploader.upload.timeout.micros())
+    == actions.sum(upload => upload.timeout.micros())
+}
+
 pub fn Uploader.save(self) -> SavedUploader {
   claim @is_saved_as(result) and is_backlog(result.waiting, @next)
 
@@ -359,6 +368,7 @@ pub spec fn Uploader.is_saved_as(self, saved: SavedUploader) -> Bool {
   @waiting.items() == saved.waiting and @retry_at == saved.retry_at
 }
 
+// Whether this has a save's waiting reports, and its planned retry, brought forward if need be.
 pub spec fn Uploader.is_restored_from(self, saved: SavedUploader, due: Moment) -> Bool {
   identical(@waiting.items(), saved.waiting)
     and identical(@carried, saved.waiting)
@@ -375,8 +385,8 @@ spec fn Uploader.has_brought_forward(self, planned: Moment?, due: Moment) -> Boo
   }
 }
 
-// Whether this has the name, the waiting reports and the planned retry that another had. Only a
-// shorter delay may have brought that retry forward.
+// The promise to the user: this has the name, the waiting reports and the planned retry that the
+// Uploader before the restart had. Only a shorter delay may have brought that retry forward.
 pub spec fn Uploader.carries_on_from(self, before: Uploader, due: Moment) -> Bool {
   @upload.name == before.upload.name
     and @waiting.items() == before.waiting.items()
@@ -384,7 +394,8 @@ pub spec fn Uploader.carries_on_from(self, before: Uploader, due: Moment) -> Boo
     and (@retry_at == before.retry_at or @upload.retry_delay < before.upload.retry_delay)
 }
 
-pub proof fn restores_carry_on(
+// A save and then a restore keep that promise.
+pub proof fn uploader_carries_on(
   before: Uploader,
   saved: SavedUploader,
   after: Uploader,

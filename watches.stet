@@ -152,7 +152,8 @@ pub spec fn is_enough(kept: [Moment], heard: [Moment], since: Moment) -> Bool {
   }
 }
 
-// The heartbeats that a save leaves out never change a later check, whatever is heard next.
+// The heartbeats that a save leaves out never change a later check, whatever is heard next. The
+// promise that a restart forgets no silence rests on this, by way of `counter_carries_on`.
 pub proof fn silences_are_kept(
   kept: [Moment],
   heard: [Moment],

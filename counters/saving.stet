@@ -144,6 +144,8 @@ pub fn Counter.restore(take saved: SavedCounter) -> Counter? {
   }
 }
 
+// Whether this has a save's messages, and also its site and its retirements, as before a resume
+// changes those.
 pub spec fn Counter.is_restored_from(self, saved: SavedCounter) -> Bool {
   @site == saved.site
     and @has_messages_of(saved)
