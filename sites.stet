@@ -20,7 +20,7 @@ pub data Site {
 
 // Fails unless counting can start at this site, in the interval that `now` belongs to. It's told
 // whether a name is repeated, since a new Counter learns that from its map at no extra cost.
-pub fn Site.check(self, now: Moment, has_repeats: Bool) fails SetupError {
+internal fn Site.check(self, now: Moment, has_repeats: Bool) fails SetupError {
   proved require has_repeats == not has_no_repeats(@detectors)
 
   claim if @is_usable_at(now) {
