@@ -1,15 +1,137 @@
 # roller
-A Stet package that bins vehicle detections into fifteen-minute counts for each lane and class. As
-each interval closes, it runs your upload actions, and retries those that fail. If a detector's
-heartbeats had a gap, or counting started late or was interrupted, the interval is reported as a dropout,
+This Stet package is for programs that collect traffic counts from road detectors. It bins vehicle
+detections into fifteen-minute counts for each lane and class. As each interval closes, it runs your upload
+actions, and retries those that fail. An interval in which a detector went silent is reported as a *dropout*,
 so a dead loop isn't taken for an empty road. You can save its state, and resume it after a restart.
 
-Add it with `stet add DIR traffic/roller`, where DIR is this folder. Then write `may use Clock, tasks` below
-its entry in your package.stet, which it needs to run and time uploads. For a program below,
-`stet needs src/main.stet --fix` adds what it accesses to your own limits, and `stet release` ships it.
+## A first count
+Make a project, and add the package to it. Here DIR is this folder. `stet add` asks for a grant, which the
+last line gives, since the package needs the clock and tasks to run and time uploads.
 
-demo/main.stet replays an hour with a dropout and a retry. This program posts one interval to the
-address in AGENCY_URL, with the token in AGENCY_TOKEN, once your own limits allow those:
+```sh
+stet new counts tool empty
+cd counts
+stet add DIR traffic/roller
+echo '  may use Clock, tasks' >> package.stet
+```
+
+Save this program as src/main.stet. It replays half an hour in which a car passes each minute, until the
+detector dies at 8:20.
+
+```stet
+import io
+import traffic/roller { Detection, Report, Roller, Site, Upload }
+
+fn print(report: Report) {
+  summary = match report.outcome {
+    :complete(tally) => "{tally.total} vehicles"
+    :dropout(dropout) => "dropout of {dropout.silent_detectors.join(", ")}"
+  }
+
+  io.write_stdout("{report.start}: {summary}\n") catch e { fail e.error() }
+}
+
+fn main() {
+  site = Site { origin: Moment.epoch(), detectors: ["north"], gap_threshold: 90s }
+  eight_am = Moment.from_seconds(1_799_308_800)
+  roller.run(() => {
+    var counts = Roller.new(site, eight_am, [Upload { name: "console", send: print }])
+    for minute in 0..20 {
+      stamped = eight_am + 1m * minute
+      counts.heartbeat("north", stamped)
+      counts.detect(Detection { detector: "north", lane: 1, class: "car", at: stamped })
+    }
+
+    for failure in counts.roll(eight_am + 30m).failures { Log.line("not sent: {failure.error}") }
+  })
+}
+```
+
+Run `stet needs src/main.stet --fix`, which adds what the program accesses to your own limits. Then
+`stet run src/main.stet` prints this:
+
+```text
+2027-01-07T08:00:00.000Z: 15 vehicles
+2027-01-07T08:15:00.000Z: dropout of north
+```
+
+The same steps work for the two programs below, and `stet release` ships any of them. In this folder,
+`stet run demo/main.stet` replays an hour with a dropout and a retry.
+
+## Calls
+| Call | What it does |
+|-|-|
+| `roller.run(work)` | It runs the code that makes and uses a Roller. Upload actions can't be kept outside it. |
+| `Roller.new(site, now, uploads)` | It starts with the interval that `now` belongs to. |
+| `detect(detection)` | It counts a vehicle, and fails if the detector is unknown or the interval is no longer open. |
+| `heartbeat(detector, at)` | It records that a detector was alive, and fails if the detector is unknown. |
+| `roll(now)` | It closes and uploads the intervals that are due, and then retries. It returns the closed reports and the failed attempts. |
+| `pending()` | It lists the uploads that are waiting for a retry. |
+| `save(now)` | It returns a text to store, and changes nothing. |
+| `Roller.resume(text, site, now, uploads)` | It makes a Roller from that text, or its bytes. It closes and sends nothing. |
+| `roller.interval_of(origin, at)` | It returns the number of a timestamp's interval. |
+
+### Which sites and actions are refused
+`Roller.new` and `Roller.resume` fail with a SetupError for the first of these that applies:
+1. The site has no detectors, two with one name, a `gap_threshold` that isn't positive or a negative
+   `grace`. `Roller.new` also refuses it if its first interval would start before the earliest Moment.
+2. The site's `gap_threshold` is fifteen minutes or more.
+3. Two actions have exactly the same name.
+4. The actions' timeouts add up to fifteen minutes or more, so at most 29 can have the default.
+
+### Messages and time
+- **A message has to carry the time that its detector stamped on it,** and never the time that it's handed
+  over. Messages queue up while `roll` waits for an action, so late stamps would make a working detector look
+  silent, and put its vehicles in the wrong interval.
+- Messages may come in any order. An interval stays open for the site's `grace` (0s) after its end.
+- The package never reads the date. Call `roll` every second or so with a clock that you trust, since
+  it closes every interval up to that time, for good.
+- To replay stored messages, give `Roller.new` the start of the period that they cover, and not the
+  present time.
+
+### Dropouts
+A dropout covers all lanes, and its `partial` counts have the vehicles that were detected anyway.
+- An interval is a dropout if a detector's silence was over `gap_threshold` at some time in it, and it names
+  just those detectors. Silence is measured from the last heartbeat, even one in an earlier interval, or
+  from the start of the first interval if there has been none.
+- A silence that's still within the threshold at a rollover flags only the later interval, and uploads
+  don't wait for the next heartbeat. So a complete interval may end in up to one threshold of silence.
+- If a Roller starts after its first interval's start, by however little, that interval is a dropout that
+  names every detector. Detections stamped anywhere in it are accepted, but no heartbeat clears it.
+- *Time down* runs from a save's time up to, but not including, the resume's. If it overlaps an open
+  interval or that interval's grace period, by however little, the interval is a dropout in the same way.
+
+### Uploads and retries
+- **An action has to fail unless its report was delivered,** since returning counts as success.
+  `Console.print` can't fail, even on a full disk, so don't deliver with it.
+- A report is attempted until its first success. If the receiver stored it and the attempt then failed,
+  as when a reply is lost, it arrives twice. So the receiver should key on the interval's start.
+- First attempts are in interval order, but a retried interval may arrive after later ones.
+- A report that fails goes to the back of its action's queue. Retries then pause for the Upload's
+  `retry_delay` (1m), counted from that roll's `now`, so keep it longer than all the actions' timeouts
+  together. A new interval never puts off a retry that's already planned.
+- Each roll makes at most `retries_per_roll` (10) retries for each action. It stops at a failure, and
+  makes just one for each action once the next interval has come due.
+
+### Timeouts and panics
+- An attempt fails if it's still waiting or computing after its Upload's `timeout` (30s), and it's cut off
+  within a second.
+- `roll` waits for the actions, one at a time, so one that's cut off delays the others by its timeouts.
+  After a day with no roll, that's about 48 minutes with the defaults. Keep the total of the timeouts far
+  below fifteen minutes, or receivers that hang can still delay the other actions' reports by hours.
+- **Some attempts can't be cut off,** and hold up `roll` for as long as they take, even for ever. One that
+  ends late has still failed, even if it sent the report. So keep the following out of your action.
+  - Some calls block, as `Console.print` and `Log.line` do on a stalled pipe, and most calls on files do on
+    a stuck disk. Print with `io.write_stdout`, and put file calls in `cores.without_blocking`.
+  - Long work isn't stopped in an `atomic` block, a method that edits a shared value, a cleanup or
+    `tasks.uncanceled`.
+  - A long computation isn't stopped in a JavaScript build, or in `stet test`, whose clock then stands still.
+- A panic in an action is a failed attempt, whose error is "the upload action panicked". Stet logs where
+  it happened. But a panic in an `atomic` block, or in a method that edits a shared value, ends any Stet
+  program, so keep your action's work out of those.
+
+## Posting to an agency
+This program posts one interval to the address in AGENCY_URL, with the token in AGENCY_TOKEN.
 
 ```stet
 import json
@@ -53,73 +175,17 @@ fn main() {
   })
 }
 ```
-It sends this. A dropout's outcome is `{"dropout":{"silent_detectors":[…],"partial":{…}}}` instead,
-where `partial` has the vehicles that were detected anyway.
+
+It sends the JSON below. A dropout's outcome is `{"dropout":{"silent_detectors":[…],"partial":{…}}}` instead.
+
 ```json
 {"number":1999232,"start":"2027-01-07T08:00:00.000Z","end":"2027-01-07T08:15:00.000Z",
  "outcome":{"complete":{"counts":[[{"lane":1,"class":"car"},15]],"total":15}}}
 ```
 
-## Calls
-| Call | What it does |
-|-|-|
-| `roller.run(work)` | Runs the code that makes and uses a Roller. Upload actions can't be kept outside it. |
-| `Roller.new(site, now, uploads)` | Starts with the interval that `now` belongs to. It fails if the site is faulty, or else if two actions have exactly the same name, or else if their timeouts add up to fifteen minutes or more. |
-| `detect(detection)` | Counts a vehicle. It fails if the detector is unknown, or the interval is no longer open. |
-| `heartbeat(detector, at)` | Records that a detector was alive. It fails if the detector is unknown. |
-| `roll(now)` | Closes and uploads the intervals that are due, and then retries. It returns the closed reports and the failed attempts. |
-| `pending()` | Lists the uploads that are waiting for a retry. |
-| `save(now)` | Returns a text to store. It changes nothing. |
-| `Roller.resume(text, site, now, uploads)` | Makes a Roller from that text, or its bytes. It retires any detectors that the site leaves out, and closes and sends nothing. |
-| `roller.interval_of(origin, at)` | Returns the number of a timestamp's interval. |
-
-A site is refused if it has no detectors, two with one name, a threshold that isn't positive or a negative
-grace period, or if its first interval would start before the earliest Moment, which a resume never refuses
-it for. Failing those, it's refused for a threshold of fifteen minutes or more.
-
-- **A message has to carry the time that its detector stamped on it,** and never the time that it's handed
-  over. Messages queue up while `roll` waits for an action, so late stamps would make a working detector look
-  silent, and put its vehicles in the wrong interval.
-- **An action has to fail unless its report was delivered,** since returning counts as success.
-  `Console.print` can't fail, even on a full disk, so don't deliver with it.
-- The package never reads the date. Call `roll` every second or so with a clock that you trust, since
-  it closes every interval up to that time, for good.
-- If a Roller starts after its first interval's start, by however little, that interval is a dropout
-  that names every detector. Heartbeats stamped earlier don't clear it. Detections stamped anywhere in it
-  are accepted, and go in its partial counts.
-- To replay stored messages, start the Roller at the time that the replay begins. That is, give
-  `Roller.new` the start of the period that they cover, and not the present time.
-- Messages may come in any order. An interval stays open for the site's `grace` (0s) after its end.
-- A silence within `gap_threshold` isn't flagged. A threshold of fifteen minutes or more is refused.
-- A silence that's still within the threshold at a rollover flags only the later interval, and uploads
-  don't wait for the next heartbeat. So a complete interval may end in up to one threshold of silence.
-- `roll` waits for the actions, one at a time, so one that's cut off delays the others by its timeouts.
-  After a day with no roll, that's about 48 minutes with the defaults.
-- An attempt fails if it's still waiting or computing after its Upload's `timeout` (30s), and it's cut off
-  within a second. Retries then pause for `retry_delay` (1m), counted from that roll's `now`, so keep it
-  longer than all the actions' timeouts together.
-- The actions' timeouts have to add up to less than fifteen minutes, so at most 29 can have the default.
-  Keep the total far lower. If it's just under the limit, receivers that hang can still delay the other
-  actions' reports by hours.
-- **Some attempts can't be cut off,** and hold up `roll` for as long as they take, even for ever. One that
-  ends late has still failed. So keep these out of your action:
-  - A call that blocks: `Console.print` or `Log.line` to a stalled pipe, or most calls on files if the disk
-    is stuck. Print with `io.write_stdout`, and put file calls in `cores.without_blocking`.
-  - Long work in an `atomic` block, a method that edits a shared value, a cleanup or `tasks.uncanceled`.
-  - A long computation in a JavaScript build. The same goes for `stet test`, whose clock then stands still.
-- Each roll makes at most `retries_per_roll` (10) retries for each action. It stops at a failure, and
-  makes just one for each action once the next interval has come due.
-- First attempts are in interval order, but a retried interval may arrive after later ones.
-- A report is attempted until its first success. If the receiver stored it and the attempt then failed,
-  as when a reply is lost, it arrives twice. So the receiver should key on the interval's start.
-- A panic in an action is a failed attempt, whose error is "the upload action panicked". Stet logs where
-  it happened. But a panic in an `atomic` block, or in a method that edits a shared value, ends any Stet
-  program, so keep your action's work out of those.
-
 ## Restarts
-The package touches no files, so you store the text. This program keeps it in roller.save, once your own
-limits allow that file. It prints each report, and reads the detectors' messages from standard input, as lines
-like these:
+The package touches no files, so you store the text. This program keeps it in roller.save. It prints each
+report, and reads the detectors' messages from standard input, as lines like these:
 
 ```json
 {"heartbeat":{"detector":"north","at":"2027-01-07T08:00:00Z"}}
@@ -193,29 +259,28 @@ fn main() {
 
 Whatever reads its output should skip lines that aren't reports, which are blank or from a failed write.
 
-**When to save.** Save after every roll that closes an interval or delivers a report, and just before a
-planned stop. In between, save as often as your storage allows, since a crash loses the vehicles counted
-since the last save. Give `save` a time by which every message that had arrived has been handed over.
-The text's size depends on what's open and waiting, and not on how long the Roller has run.
+### When to save
+Save after every roll that closes an interval or delivers a report, and just before a planned stop. In
+between, save as often as your storage allows. Give `save` a time by which every message that had arrived has
+been handed over. The text's size depends on what's open and waiting, and not on how long the Roller has run.
 
-- Open intervals keep their counts and heartbeats, and closed ones stay closed. The next roll closes all
-  that are due.
-- *Time down* runs from the save's time up to, but not including, the resume's. If it overlaps an open
-  interval or that interval's grace period, by however little, the interval is a dropout that names every
-  detector. Heartbeats don't clear it, and its detections go in its partial counts. Time down and a late
-  start are remembered through further restarts.
+What a Roller did after its last save is forgotten. So a crash loses the vehicles counted since then, and an
+interval may be sent again, perhaps as a dropout. A receiver should keep the first report that it gets for each.
+
+If you can replay every message since the save, resume at the save's time, and replay them. There's then no
+time down. Store that time with the text.
+
+### What a resume keeps
+- Open intervals keep their counts and heartbeats, and closed ones stay closed. Time down and a late start
+  are remembered through further restarts.
 - Actions are matched by name, and take the settings that they're now given. Each keeps its waiting
   reports and its planned retry. One with a new name begins with the oldest open interval, and one with
   nothing waiting may be left out.
 - To correct a `retry_delay` that was too long, resume with a shorter one. A planned retry is brought
   forward, if need be, to when the oldest open interval is due to close, grace included, plus the new delay.
-- What a Roller did after its last save is forgotten. So after a crash an interval may be sent again,
-  perhaps as a dropout, and a receiver should keep the first report that it gets for each.
-- If you can replay every message since the save, resume at the save's time, and replay them. There's
-  then no time down. Store that time with the text.
 
-`Roller.resume` fails with a SetupError for a faulty site, a repeated name or too long a total of timeouts,
-as `Roller.new` does. After those, it fails with the first ResumeError that applies:
+### Which resumes are refused
+If there's no SetupError, `Roller.resume` fails with the first ResumeError that applies:
 
 | Reason | When |
 |-|-|
@@ -242,40 +307,40 @@ a site that lists it again is refused. Leaving one out by mistake retires it too
 
 ## What's proved
 These are proved of the calls above, for every call that returns or fails.
+
+**Starting and counting**
+- `Roller.new` refuses just the sites and actions that are listed above, and a faulty site comes first, then
+  a repeated name and then the timeouts. Otherwise it keeps them as they were given, and starts with the
+  interval that `now` belongs to. No Roller, even a resumed one, has timeouts that reach that limit.
 - Every timestamp belongs to exactly one interval, found by floor division from the origin.
-- `Roller.new` refuses just the sites that are listed under "Calls", actions that share a name, and timeouts that
-  add up to fifteen minutes or more, in that order. Otherwise it keeps the site and the actions as they were
-  given, and starts with the interval that `now` belongs to.
-- Every Roller's timeouts add up to less than fifteen minutes, whether it was started or resumed.
 - A detection is accepted exactly when its detector is listed and its interval is open, and a heartbeat
   exactly when its detector is listed. Each is recorded as it was given. A refused one gets the right
   reason, and changes nothing.
 - A closed interval's count for each lane and class is the number of those detections that were
   accepted for it, and no entry is zero. The counts add up to its total, which is the number of all of
   them.
-- An interval is complete only if the Roller was running from its start, no time down overlapped it or
-  its grace period while it was open, and every detector sent a heartbeat stamped in it, apart from any
-  that was retired before its end.
-- An interval that started before the Roller did, or that time down overlapped in that way, is a dropout
-  that names every detector that the site has when it closes, in the site's order.
-- Any other interval is a dropout exactly when a detector's silence was over the threshold at some time
-  in it, and it names just those detectors, once each. So a silence that passes the threshold only after
-  an interval's end doesn't flag that interval.
-- Silence is measured from the last heartbeat, or from the start of the first interval if there has been
-  none. A retired detector's silence counts up to the resume that retired it, and no later.
 - `roll` closes exactly the intervals that are due, once each and in order.
+
+**Dropouts**
+- An interval is a dropout in just the cases under "Dropouts". One for silence names each silent detector
+  once, and a retired detector's silence stops counting at its retirement. One for a late start or time down
+  names every detector that the site has when it closes, in the site's order.
+- In a complete interval, every detector sent a heartbeat, apart from any that was retired before its end.
+
+**Uploads**
 - Each action gets a first attempt at each closed interval, in order, whatever has failed before. If that
   fails, the report waits in the action's queue, unchanged, until a retry succeeds. A report isn't
   attempted again after a success.
 - If an action's retry is due, `roll` attempts the first report in its queue, even if other actions
   fail. That report is then delivered, or `roll` returns a failure for it.
 - A round of retries goes through the queue in order, and stops at `retries_per_roll`, at a failure or at
-  a deadline. A report that fails goes to the back, and retries pause for `retry_delay`. A new interval
-  never puts off a retry that's already planned.
+  a deadline. A report that fails goes to the back, and retries pause for `retry_delay`. New intervals leave
+  a planned retry as it is.
 - `pending()` lists every waiting report of every action, under that action's name, and nothing else.
-- A text from `save` is resumed exactly when the site is the same but for leaving out some detectors
-  (not all), the time isn't before the save's, the actions' names are distinct, their timeouts add up to
-  less than fifteen minutes, and no action with waiting reports is left out.
+
+**Restarts**
+- `Roller.resume` never panics, whatever the text, and its refusals come in the order above. A text from
+  `save` is never found to be damaged, and is resumed unless one of the other reasons applies.
 - The resumed Roller has the same open intervals with the same counts, every heartbeat that can still
   matter, and any late start or earlier time down. It has the actions as they were given. Each has the
   reports that were waiting under its name, unchanged and in order, and no others. All of that holds when
@@ -285,34 +350,30 @@ These are proved of the calls above, for every call that returns or fails.
   delay is now shorter.
 - The resumed Roller has the site that it was given, and the detectors that were left out are retired at
   the resume's time. Later restarts don't change when a detector's silence stopped counting.
-- `Roller.resume` never panics, whatever the text, and its refusals come in the order above.
 
 The proofs have these limits:
 - They take every time that you give on trust, including the stamps on messages.
-- They don't cover what a Roller did after its last save. A crash loses the vehicles counted since then,
-  and an interval may be closed and sent again.
+- They don't cover what a Roller did after its last save.
 - They stop at the call of your action, and assume that it doesn't itself roll another Roller. They say
   nothing about what the receiver stores, or how long anything takes, or whether `roll` returns at all.
 
 ## What's only tested
-- That an attempt gives the report to the action, is cut off at its `timeout`, and counts a failure, a
-  timeout, a cancel or a panic as failed. So it's only tested that `roll` survives a panic or a loop.
-- That `roll` makes just one round of retries for each action, after the new intervals, and returns every
-  failed attempt with its error.
-- That a round's deadline is when the next interval comes due, so that a backlog doesn't hold it back.
-- Which fault of a site, or which repeated name, is given as the reason, and that the action named as
-  left out is the first.
-- That a text which is cut short or changed is found to be damaged. It carries its size and a CRC-32,
-  which show an accident, but not a deliberate edit.
-- That a Roller resumed at the save's time goes on to give just what one that never stopped does.
-- That `Roller.resume` sends nothing, and that the text doesn't grow with time.
-- That a text which was saved before detectors could be retired is still resumed.
-- That a dropout for silence names its detectors in the site's order, with a retired one in its old place.
-- The order of `pending()`, the defaults, `interval_length` and the JSON.
-- That the restart program keeps the reports that it can't write, and that hanging receivers don't give it
-  dropouts.
-- That a program which copies a Roller doesn't compile.
-- That a program in another project can be released, which proves again the claims that it relies on.
+- An attempt gives the report to the action, is cut off at its `timeout`, and counts a failure, a timeout, a
+  cancel or a panic as failed. So it's only tested that `roll` survives a panic or a loop.
+- `roll` makes just one round of retries for each action, after the new intervals, and returns every failed
+  attempt with its error. A round's deadline is when the next interval comes due.
+- A refusal gives the right fault of a site, the right repeated name or the first action that was left out,
+  in the right words.
+- A text that's cut short or changed is found to be damaged. It carries its size and a CRC-32, which show an
+  accident, but not a deliberate edit.
+- A Roller that's resumed at the save's time goes on to give just what one that never stopped does.
+- `Roller.resume` sends nothing, the text doesn't grow with time, and earlier versions' texts are resumed.
+- A dropout for silence names its detectors in the site's order, with a retired one in its old place.
+- The order of `pending()`, the defaults, `interval_length` and the JSON stay as they are.
+- The first program prints what's shown. The restart program keeps the reports that it can't write, and
+  hanging receivers don't give it dropouts.
+- A program that copies a Roller doesn't compile.
+- A program in another project can be released, which proves again the claims that it relies on.
   slow/release_callers.sh tries several. Run it after changing a claim, or the code under one.
 
 The tests include comparisons of the counts and of three actions' uploads with plain models, through

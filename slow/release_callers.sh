@@ -6,8 +6,8 @@
 set -e
 . test/callers.sh
 
-for number in $(seq "$(grep -c '^```stet' README.md)"); do
-  readme_program "$number" > "$projects/readme_$number.stet"
+awk '/^## / { heading = substr($0, 4) } /^```stet/ { print heading }' README.md | while read -r heading; do
+  readme_block stet "$heading" > "$projects/readme_$(echo "$heading" | tr -c 'A-Za-z\n' _).stet"
 done
 
 cat > "$projects/every_call.stet" <<'END'

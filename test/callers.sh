@@ -4,9 +4,14 @@ package=$PWD
 projects=$(mktemp -d)
 trap 'rm -rf "$projects"' EXIT
 
-# Prints README.md's first program, or its second, and so on.
-readme_program() {
-  awk -v wanted="$1" '/^```/ { on = /^```stet/ && ++seen == wanted; next } on' "$package/README.md"
+# Prints the block in language $1 that's under README.md's heading $2. It fails unless there's just one.
+readme_block() {
+  awk -v fence="\`\`\`$1" -v wanted="## $2" '
+    /^## / { heading = $0 }
+    /^```/ { on = $0 == fence && heading == wanted; found += on; next }
+    on
+    END { exit found != 1 }
+  ' "$package/README.md"
 }
 
 # Makes a project of the program in this file, by README.md's steps alone, and goes into it.

@@ -6,7 +6,7 @@ set -e
 . test/callers.sh
 [ -c /dev/full ] || { echo "there's no /dev/full" > "$SKIP_FILE"; exit 0; }
 
-readme_program 2 > "$projects/restart.stet"
+readme_block stet Restarts > "$projects/restart.stet"
 new_caller "$projects/restart.stet"
 stet build src/main.stet --dev -o restart
 

@@ -5,7 +5,7 @@
 set -e
 . test/callers.sh
 
-readme_program 2 > "$projects/restart.stet"
+readme_block stet Restarts > "$projects/restart.stet"
 new_caller "$projects/restart.stet"
 
 cat > src/main.tests <<'END'
