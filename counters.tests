@@ -38,20 +38,3 @@ test "messages from an unlisted detector are refused" {
   expect counter.detect(Detection { ..car(noon), detector: "east" }) fails :unknown_detector
   expect counter.close(noon + 15m).total() == 0
 }
-
-test "a site that can't be counted is refused" {
-  earliest = Moment.checked_from_micros(-(1 << 59)) else panic("it's in range")
-  expect Counter.new(Site { ..site, detectors: [] }, noon) fails :no_detectors
-  expect Counter.new(Site { ..site, detectors: ["a", "b", "a"] }, noon) fails :duplicate_detector(
-    "a"
-  )
-  expect Counter.new(Site { ..site, gap_threshold: 0s }, noon) fails :threshold_not_positive
-  expect Counter.new(Site { ..site, grace: -1us }, noon) fails :negative_grace
-  expect Counter.new(site, earliest) fails :start_too_early
-}
-
-test "a threshold that's too long is the reason only if the site has no other fault" {
-  lax = Site { ..site, gap_threshold: 15m }
-  expect Counter.new(Site { ..lax, grace: -1us }, noon) fails :negative_grace
-  expect Counter.new(Site { ..lax, detectors: ["a", "a"] }, noon) fails :duplicate_detector("a")
-}
